@@ -1,0 +1,18 @@
+# Notes
+
+## Open questions about the spec
+- **Should a credit that has been reported ever move?** The spec says that it can, and no event marks a voucher as paid. So each report credits a voucher once, but a treasurer who pays from an early report may find the same voucher credited to another stall in a later one.
+- **What does reconcile (P3) give for a record whose voucher was never issued?** No sequence of events makes such a record, and it has no amount. Reconcile requires every recorded voucher to be issued.
+
+## Rules that must always hold
+1. A stall takes a voucher exactly when it was issued and the stall knows of no earlier use. A refusal changes nothing. (P1)
+2. An upload loses no record, invents none and counts none twice, however often it arrives. (P2)
+3. A report reimburses each voucher once, to its first record in rank, and flags every other use. (P3)
+4. Two offices that hold the same records print the same report, whatever the network did. (P4)
+5. A record that a node holds is never lost, even in a crash, and no two records share an ID. (P5)
+
+## Other rules that a user would notice
+- Only a space separates fields, and only LF ends a line. A tab, a CR or a byte-order mark is part of a field, so a file with CR LF endings fails.
+- There are no options. `--help` and `--` are valid node names.
+- The arguments are judged together, so a bad name is `malformed` even if a repeated one comes before it.
+- If standard input can't be read, the program says why on standard error and exits with 1.
