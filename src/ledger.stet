@@ -1,0 +1,73 @@
+// The records that one node holds, and the ways in which it gains more.
+import ./records { Issued, Record, outranks }
+
+// A list of records with no repeats, in the order that they arrived. The other two fields let
+// `accept` answer without a search.
+pub type Ledger {
+  pub readonly records: Set<Record> = Set(),
+  first_use: Map<Text, Record> = Map(),
+  highest_stamp: Int = 0,
+}
+  claim every voucher, first in @first_use { first.voucher == voucher and @records.has(first) }
+  claim every record in @records {
+    @first_use.get(record.voucher) is some(first) and not outranks(record, first)
+  }
+  claim every record in @records { record.stamp <= @highest_stamp }
+  claim if @records.is_empty() {
+    @highest_stamp == 0
+  } else {
+    any record in @records { record.stamp == @highest_stamp }
+  }
+  // No record is ever removed or moved.
+  claim every method { (old @records).keys().is_prefix_of(@records.keys()) }
+
+pub type Acceptance = accepted(Record) | unissued | spent(Record)
+
+pub fn Ledger.new() -> Ledger { Ledger {} }
+
+// Has `node`, whose ledger this is, decide on a voucher (R3, P1).
+pub fn Ledger.accept(edit self, node: Str, issued: Issued, voucher: Str) -> Acceptance {
+  claim (result is :accepted(_))
+    == (issued.has(voucher) and every held in old @records { held.voucher != voucher })
+  claim (result is :unissued) == not issued.has(voucher)
+  claim if result is not :accepted(_) { identical(self, old self) }
+
+  // A refusal names the voucher's first record in rank.
+  claim if result is :spent(first) {
+    @records.has(first) and first.voucher == voucher and every held in @records {
+      if held.voucher == voucher { not outranks(held, first) }
+    }
+  }
+
+  // An acceptance adds one record, which is stamped one above the highest.
+  claim if result is :accepted(new) {
+    new.voucher == voucher
+      and new.node == node
+      and @records.keys() == (old @records).keys() + [new]
+      and (every held in old @records { held.stamp < new.stamp })
+      and (new.stamp == 1 or any held in old @records { held.stamp + 1 == new.stamp })
+  }
+
+  if not issued.has(voucher) { return :unissued }
+  if @first_use.get(voucher) is some(first) { return :spent(first) }
+
+  record = Record { voucher, node, stamp: @highest_stamp + 1 }
+  @add(record)
+  :accepted(record)
+}
+
+// Does nothing if the record is already held.
+fn Ledger.add(edit self, record: Record) {
+  claim @records.keys()
+    == if (old @records).has(record) {
+      (old @records).keys()
+    } else {
+      (old @records).keys() + [record]
+    }
+
+  if not @records.add(record) { return }
+
+  @highest_stamp = max(@highest_stamp, record.stamp)
+  edit first = @first_use.get_or_insert(record.voucher, record)
+  if record.rank() < first.rank() { first = record }
+}

@@ -1,0 +1,20 @@
+// Vouchers, and the records of their use.
+
+pub type Cents = Int where 1 <= it <= 1_000_000
+pub type Stamp = Int where it >= 1
+
+// The printed list that every node knows, which gives each voucher's value.
+pub type Issued = Map<Text, Cents>
+
+// Says that a node accepted a voucher.
+pub data Record { voucher: Text, node: Text, stamp: Stamp }
+
+pub fn Record.id(self) -> Text { "{@node}:{@stamp}" }
+
+// The record with the least rank comes first.
+pub fn Record.rank(self) -> (Int, Str) { (@stamp, @node[..]) }
+
+// R2 in the spec's words. Claims use this and not `rank`, so that they check it.
+pub spec fn outranks(a: Record, b: Record) -> Bool {
+  a.stamp < b.stamp or (a.stamp == b.stamp and a.node < b.node)
+}
