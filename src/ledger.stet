@@ -56,6 +56,22 @@ pub fn Ledger.accept(edit self, node: Str, issued: Issued, voucher: Str) -> Acce
   :accepted(record)
 }
 
+// Adds the incoming records that the ledger lacks, and returns how many that was (R5, P2).
+pub fn Ledger.merge(edit self, incoming: [Record]) -> Int {
+  // Every record in either list is there exactly once, and no other is.
+  claim every record: Record {
+    @records.keys().count_of(record)
+      == if (old @records).has(record) or incoming.has(record) { 1 } else { 0 }
+  }
+
+  claim result == @records.size - (old @records).size
+
+  size_before = @records.size
+  for record in incoming { @add(record) }
+
+  @records.size - size_before
+}
+
 // Does nothing if the record is already held.
 fn Ledger.add(edit self, record: Record) {
   claim @records.keys()

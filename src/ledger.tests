@@ -15,3 +15,26 @@ test "a spent or unissued voucher is refused, and leaves no record" {
   expect ledger.accept("a", issued, "z") == :unissued
   expect ledger.records.keys() == [record("v", "a", 1)]
 }
+
+test "a merge skips the records that are held or repeated" {
+  first = record("v", "a", 1)
+  second = record("v", "b", 1)
+  var ledger = Ledger()
+  expect ledger.merge([]) == 0
+  expect ledger.merge([first, first]) == 1
+  expect ledger.merge([second, first, second]) == 1
+  expect ledger.records.keys() == [first, second]
+}
+
+test "the next stamp is above those that were received" {
+  var ledger = Ledger()
+  _ = ledger.merge([record("w", "b", 7), record("w", "c", 2)])
+  expect ledger.accept("a", issued, "v") == :accepted(record("v", "a", 8))
+}
+
+test "a refusal names the least stamp as a number, and then the least node name" {
+  var ledger = Ledger()
+  _ = ledger.merge([record("v", "a", 10), record("v", "b2", 9), record("v", "b10", 9)])
+  _ = ledger.merge([record("v", "c", 9)])
+  expect ledger.accept("a", issued, "v") == :spent(record("v", "b10", 9))
+}
