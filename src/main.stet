@@ -1,1 +1,30 @@
-fn main() {}
+// Takes node names as arguments, and answers each event on standard input.
+import io
+import ./events { Failure, parse_event, parse_node_names }
+import ./network { Network }
+
+// Leaves `line_number` at the line that failed, or at 0 if the arguments did.
+fn run(edit line_number: Int) {
+  var network = Network(parse_node_names(Env.args().map(argument => "{argument}")))
+  var input = io.stdin()
+
+  // `each_line` would drop a CR or a byte-order mark, and those are malformed.
+  while input.read_until('\n') is some(line) {
+    line_number += 1
+
+    // Bytes that aren't UTF-8 become a character that no field allows.
+    if parse_event(line.utf8_lossy()) is some(event) { Console.print(network.apply(event)) }
+  }
+}
+
+fn main() -> u8 {
+  var line_number = 0
+  run(edit line_number) catch e {
+    return match e {
+      Failure(failure) => io.report(2, "line {line_number}: {failure.name}")
+      io.Error(reason) => io.report(1, "can't read the events: {reason}")
+    }
+  }
+
+  0
+}

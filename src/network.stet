@@ -1,0 +1,66 @@
+// The simulated nodes, and the answer to each event.
+import ./events { Event, Failure }
+import ./ledger { Ledger }
+import ./reconcile { reconcile }
+import ./records { Cents, Issued }
+import ./report { report_text }
+
+type Node { name: Text, ledger: Ledger = Ledger() }
+
+// A node's position among the arguments.
+type NodeIndex = Size
+
+pub type Network {
+  nodes: List<Node> = [],
+  node_indexes: Map<Text, NodeIndex> = Map(),
+  issued: Issued = Map(),
+}
+
+pub fn Network.new(node_names: [Text]) -> Network {
+  var network = Network {}
+  for index, name in node_names {
+    if network.node_indexes.has(name) { fail Failure.duplicate }
+
+    network.node_indexes[name] = index
+    network.nodes.push(Node { name })
+  }
+
+  network
+}
+
+// Returns the event's answer, with no LF after its last line.
+pub fn Network.apply(edit self, event: Event) -> Text {
+  // A failing event does nothing.
+  claim if fails { identical(self, old self) }
+
+  match event {
+    :issue(voucher, cents) => @issue(voucher, cents)
+    :accept(node, voucher) => @accept(@find_node(node), voucher)
+    :report(node) => @report(@find_node(node))
+  }
+}
+
+fn Network.find_node(self, name: Str) -> NodeIndex {
+  @node_indexes.get(name) else fail Failure.unknown
+}
+
+fn Network.issue(edit self, voucher: Str, cents: Cents) -> Text {
+  if @issued.has(voucher) { fail Failure.duplicate }
+
+  @issued[voucher] = cents
+  "ok"
+}
+
+fn Network.accept(edit self, index: NodeIndex, voucher: Str) -> Text {
+  edit node = @nodes[index]
+  match node.ledger.accept(node.name, @issued, voucher) {
+    :accepted(record) => "accepted {record.id()}"
+    :unissued => "refused unissued"
+    :spent(first) => "refused spent {first.id()}"
+  }
+}
+
+fn Network.report(self, index: NodeIndex) -> Text {
+  node = @nodes[index]
+  report_text(reconcile(node.ledger.records.keys(), @issued))
+}
