@@ -7,11 +7,15 @@ pub type Failure = missing | malformed | unknown | duplicate
 pub type Event =
   | issue(voucher: Text, cents: Cents)
   | accept(node: Text, voucher: Text)
+  | send(message: Text, from: Text, to: Text)
+  | deliver(message: Text)
   | report(node: Text)
 
 table Keyword | operand_count: Int {
   issue       | 2
   accept      | 2
+  send        | 3
+  deliver     | 1
   report      | 1
 }
 
@@ -36,6 +40,8 @@ pub fn parse_event(line: Str) -> Event? {
   match keyword {
     :issue => :issue(parse_name(operands[0]), parse_cents(operands[1]))
     :accept => :accept(parse_name(operands[0]), parse_name(operands[1]))
+    :send => :send(parse_name(operands[0]), parse_name(operands[1]), parse_name(operands[2]))
+    :deliver => :deliver(parse_name(operands[0]))
     :report => :report(parse_name(operands[0]))
   }
 }

@@ -18,7 +18,7 @@ pub type Ledger {
   } else {
     any record in @records { record.stamp == @highest_stamp }
   }
-  // No record is ever removed or moved.
+  // No record is ever removed or moved, so a count is enough to name an earlier state.
   claim every method { (old @records).keys().is_prefix_of(@records.keys()) }
 
 pub type Acceptance = accepted(Record) | unissued | spent(Record)
@@ -70,6 +70,14 @@ pub fn Ledger.merge(edit self, incoming: [Record]) -> Int {
   for record in incoming { @add(record) }
 
   @records.size - size_before
+}
+
+// Returns the records at these positions in the order of arrival.
+pub fn Ledger.records_between(self, start: Size, end: Size) -> List<Record> {
+  require start <= end <= @records.size
+  claim result == @records.keys()[start..end]
+
+  List.filled_by(end - start, offset => @records.key_at(start + offset))
 }
 
 // Does nothing if the record is already held.

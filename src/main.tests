@@ -29,7 +29,104 @@ test "each node decides and reports from its own records" with scenarios {
   ])
 }
 
-test "the given examples of bad lines" with scenarios {
+test "given example: an upload that arrives twice counts once" with scenarios {
+  expect_answers("a office", [
+    ("issue v 500", "ok"),
+    ("accept a v", "accepted a:1"),
+    ("send m a office", "sent 1"),
+    ("deliver m", "merged 1"),
+    ("deliver m", "merged 0"),
+    ("report office", "v 500 credit a:1\nowed a 500\ntotal 500"),
+  ])
+}
+
+test "given example: a tie goes to the least name, in either upload order" with scenarios {
+  expect_answers("a b x y", [
+    ("issue v 500", "ok"),
+    ("accept b v", "accepted b:1"),
+    ("accept a v", "accepted a:1"),
+    ("send m1 a x", "sent 1"),
+    ("send m2 b x", "sent 1"),
+    ("send m3 a y", "sent 1"),
+    ("send m4 b y", "sent 1"),
+    ("deliver m1", "merged 1"),
+    ("deliver m2", "merged 1"),
+    ("deliver m4", "merged 1"),
+    ("deliver m3", "merged 1"),
+    ("report x", "v 500 credit a:1 flagged b:1\nowed a 500\ntotal 500"),
+    ("report y", "v 500 credit a:1 flagged b:1\nowed a 500\ntotal 500"),
+  ])
+}
+
+test "given example: records are passed on through other nodes" with scenarios {
+  expect_answers("a b c", [
+    ("issue v 500", "ok"),
+    ("issue w 200", "ok"),
+    ("accept a w", "accepted a:1"),
+    ("accept a v", "accepted a:2"),
+    ("accept b v", "accepted b:1"),
+    ("accept c v", "accepted c:1"),
+    ("send m c b", "sent 1"),
+    ("deliver m", "merged 1"),
+    ("send n b a", "sent 2"),
+    ("deliver n", "merged 2"),
+    ("accept a v", "refused spent b:1"),
+    (
+      "report a",
+      "v 500 credit b:1 flagged c:1,a:2\nw 200 credit a:1\nowed a 200\nowed b 500\ntotal 700",
+    ),
+  ])
+}
+
+test "given example: a message holds only what its sender had then" with scenarios {
+  expect_answers("a b", [
+    ("issue v 1", "ok"),
+    ("issue w 1000000", "ok"),
+    ("accept a z", "refused unissued"),
+    ("send early a b", "sent 0"),
+    ("accept a v", "accepted a:1"),
+    ("deliver early", "merged 0"),
+    ("report b", "total 0"),
+    ("send m a b", "sent 1"),
+    ("deliver m", "merged 1"),
+    ("accept b v", "refused spent a:1"),
+    ("accept b w", "accepted b:2"),
+    ("report b", "v 1 credit a:1\nw 1000000 credit b:2\nowed a 1\nowed b 1000000\ntotal 1000001"),
+  ])
+}
+
+test "a late record moves a credit, and an older message adds nothing" with scenarios {
+  expect_answers("a b o", [
+    ("issue v 500", "ok"),
+    ("issue w 200", "ok"),
+    ("accept b v", "accepted b:1"),
+    ("send older b o", "sent 1"),
+    ("accept b w", "accepted b:2"),
+    ("send newer b o", "sent 2"),
+    ("deliver newer", "merged 2"),
+    ("deliver older", "merged 0"),
+    ("report o", "v 500 credit b:1\nw 200 credit b:2\nowed b 700\ntotal 700"),
+    ("accept a v", "accepted a:1"),
+    ("send late a o", "sent 1"),
+    ("deliver late", "merged 1"),
+    (
+      "report o",
+      "v 500 credit a:1 flagged b:1\nw 200 credit b:2\nowed a 500\nowed b 200\ntotal 700",
+    ),
+  ])
+}
+
+test "a node, a voucher and a message may share a name, and a node may send to itself"
+    with scenarios {
+  expect_answers("a", [
+    ("issue a 1", "ok"),
+    ("accept a a", "accepted a:1"),
+    ("send a a a", "sent 1"),
+    ("deliver a", "merged 0"),
+  ])
+}
+
+test "given examples: bad lines" with scenarios {
   (input, stdout, message) = each(
     ("issue v\n", "", "line 1: missing"),
     ("\n  report   a \nissue v 0\nreport a\n", "total 0\n", "line 3: malformed"),
@@ -50,8 +147,16 @@ test "the first failure that applies wins" with scenarios {
     ("issue v 0", "malformed"),
     ("accept x v", "unknown"),
     ("report x", "unknown"),
+    ("send M x", "missing"),
+    ("send m x A", "malformed"),
+    ("send m a x", "unknown"),
+    ("send m x a", "unknown"),
+    ("send m a a", "duplicate"),
+    ("deliver", "missing"),
+    ("deliver M", "malformed"),
+    ("deliver v", "unknown"),
   )
-  expect_failure("a", "issue v 1\n{line}\n", "ok\n", "line 2: {word}")
+  expect_failure("a", "issue v 1\nsend m a a\n{line}\n", "ok\nsent 0\n", "line 3: {word}")
 }
 
 test "a CR, a byte-order mark and bytes that aren't UTF-8 are malformed" with scenarios {

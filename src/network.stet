@@ -10,10 +10,19 @@ type Node { name: Text, ledger: Ledger = Ledger() }
 // A node's position among the arguments.
 type NodeIndex = Size
 
+// Stands for the sender's first `count` records. A ledger only grows at its end, so those never
+// change, and needn't be copied.
+type Message { from: NodeIndex, to: NodeIndex, count: Size }
+
 pub type Network {
   nodes: List<Node> = [],
   node_indexes: Map<Text, NodeIndex> = Map(),
   issued: Issued = Map(),
+  messages: Map<Text, Message> = Map(),
+
+  // For a sender and a receiver, the largest count of any message that has been delivered. The
+  // receiver still holds those records, so a delivery only has to look at the ones after them.
+  delivered_counts: Map<(NodeIndex, NodeIndex), Size> = Map(),
 }
 
 pub fn Network.new(node_names: [Text]) -> Network {
@@ -36,6 +45,8 @@ pub fn Network.apply(edit self, event: Event) -> Text {
   match event {
     :issue(voucher, cents) => @issue(voucher, cents)
     :accept(node, voucher) => @accept(@find_node(node), voucher)
+    :send(message, from, to) => @send(message, @find_node(from), @find_node(to))
+    :deliver(message) => @deliver(@messages.get(message) else fail Failure.unknown)
     :report(node) => @report(@find_node(node))
   }
 }
@@ -58,6 +69,24 @@ fn Network.accept(edit self, index: NodeIndex, voucher: Str) -> Text {
     :unissued => "refused unissued"
     :spent(first) => "refused spent {first.id()}"
   }
+}
+
+fn Network.send(edit self, name: Str, from: NodeIndex, to: NodeIndex) -> Text {
+  if @messages.has(name) { fail Failure.duplicate }
+
+  count = @nodes[from].ledger.records.size
+  @messages[name] = Message { from, to, count }
+  "sent {count}"
+}
+
+fn Network.deliver(edit self, message: Message) -> Text {
+  edit delivered = @delivered_counts.get_or_insert((message.from, message.to), 0)
+  if message.count <= delivered { return "merged 0" }
+
+  incoming = @nodes[message.from].ledger.records_between(delivered, message.count)
+  delivered = message.count
+  added = @nodes[message.to].ledger.merge(incoming)
+  "merged {added}"
 }
 
 fn Network.report(self, index: NodeIndex) -> Text {
