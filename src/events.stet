@@ -9,6 +9,10 @@ pub type Event =
   | accept(node: Text, voucher: Text)
   | send(message: Text, from: Text, to: Text)
   | deliver(message: Text)
+  | split(one: Text, other: Text)
+  | heal(one: Text, other: Text)
+  | crash(node: Text)
+  | restart(node: Text)
   | report(node: Text)
 
 table Keyword | operand_count: Int {
@@ -16,6 +20,10 @@ table Keyword | operand_count: Int {
   accept      | 2
   send        | 3
   deliver     | 1
+  split       | 2
+  heal        | 2
+  crash       | 1
+  restart     | 1
   report      | 1
 }
 
@@ -42,6 +50,10 @@ pub fn parse_event(line: Str) -> Event? {
     :accept => :accept(parse_name(operands[0]), parse_name(operands[1]))
     :send => :send(parse_name(operands[0]), parse_name(operands[1]), parse_name(operands[2]))
     :deliver => :deliver(parse_name(operands[0]))
+    :split => :split(parse_name(operands[0]), parse_name(operands[1]))
+    :heal => :heal(parse_name(operands[0]), parse_name(operands[1]))
+    :crash => :crash(parse_name(operands[0]))
+    :restart => :restart(parse_name(operands[0]))
     :report => :report(parse_name(operands[0]))
   }
 }

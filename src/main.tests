@@ -95,6 +95,60 @@ test "given example: a message holds only what its sender had then" with scenari
   ])
 }
 
+test "given example: splits and crashes hold up a delivery" with scenarios {
+  expect_answers("a o", [
+    ("issue v 300", "ok"),
+    ("accept a v", "accepted a:1"),
+    ("split o a", "ok"),
+    ("send m a o", "sent 1"),
+    ("deliver m", "blocked"),
+    ("crash o", "ok"),
+    ("deliver m", "down"),
+    ("report o", "down"),
+    ("restart o", "ok"),
+    ("heal a o", "ok"),
+    ("crash a", "ok"),
+    ("deliver m", "merged 1"),
+    ("restart a", "ok"),
+    ("accept a v", "refused spent a:1"),
+  ])
+}
+
+test "given example: a node that is down creates no message" with scenarios {
+  expect_failure("a b", "crash a\nsend m a b\ndeliver m\n", "ok\ndown\n", "line 3: unknown")
+}
+
+test "a node that is down does nothing, but learns of new vouchers" with scenarios {
+  expect_answers("a b", [
+    ("crash a", "ok"),
+    ("crash a", "ok"),
+    ("accept a v", "down"),
+    ("issue v 5", "ok"),
+    ("accept a v", "down"),
+    ("send m a b", "down"),
+    ("send m b a", "sent 0"),
+    ("restart a", "ok"),
+    ("accept a v", "accepted a:1"),
+  ])
+}
+
+test "a split cuts only the link between two different nodes" with scenarios {
+  expect_answers("a b c", [
+    ("split a a", "ok"),
+    ("split a b", "ok"),
+    ("split b a", "ok"),
+    ("send to-self a a", "sent 0"),
+    ("send to-b a b", "sent 0"),
+    ("send to-c a c", "sent 0"),
+    ("deliver to-self", "merged 0"),
+    ("deliver to-b", "blocked"),
+    ("deliver to-c", "merged 0"),
+    ("heal b a", "ok"),
+    ("deliver to-b", "merged 0"),
+    ("heal b a", "ok"),
+  ])
+}
+
 test "a late record moves a credit, and an older message adds nothing" with scenarios {
   expect_answers("a b o", [
     ("issue v 500", "ok"),
@@ -141,7 +195,7 @@ test "bad arguments fail as line 0" with scenarios {
   expect_failure(nodes, "report a\n", "", "line 0: {word}")
 }
 
-test "the first failure that applies wins" with scenarios {
+test "the first failure that applies wins, even on a node that is down" with scenarios {
   (line, word) = each(
     ("accept x V", "malformed"),
     ("issue v 0", "malformed"),
@@ -155,8 +209,17 @@ test "the first failure that applies wins" with scenarios {
     ("deliver", "missing"),
     ("deliver M", "malformed"),
     ("deliver v", "unknown"),
+    ("split a", "missing"),
+    ("split x A", "malformed"),
+    ("split x x", "unknown"),
+    ("heal a a a", "malformed"),
+    ("heal a x", "unknown"),
+    ("crash x", "unknown"),
+    ("restart", "missing"),
+    ("restart x", "unknown"),
   )
-  expect_failure("a", "issue v 1\nsend m a a\n{line}\n", "ok\nsent 0\n", "line 3: {word}")
+  input = "issue v 1\nsend m a a\n{each("crash", "restart")} a\n{line}\n"
+  expect_failure("a", input, "ok\nsent 0\nok\n", "line 4: {word}")
 }
 
 test "a CR, a byte-order mark and bytes that aren't UTF-8 are malformed" with scenarios {

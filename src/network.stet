@@ -5,10 +5,15 @@ import ./reconcile { reconcile }
 import ./records { Cents, Issued }
 import ./report { report_text }
 
-type Node { name: Text, ledger: Ledger = Ledger() }
+type Node { name: Text, ledger: Ledger = Ledger(), is_down: Bool = false }
 
 // A node's position among the arguments.
 type NodeIndex = Size
+
+// A link works both ways, so it's named by its two ends in ascending order.
+type Link = (NodeIndex, NodeIndex)
+
+fn link_between(one: NodeIndex, other: NodeIndex) -> Link { (min(one, other), max(one, other)) }
 
 // Stands for the sender's first `count` records. A ledger only grows at its end, so those never
 // change, and needn't be copied.
@@ -19,6 +24,7 @@ pub type Network {
   node_indexes: Map<Text, NodeIndex> = Map(),
   issued: Issued = Map(),
   messages: Map<Text, Message> = Map(),
+  cut_links: Set<Link> = Set(),
 
   // For a sender and a receiver, the largest count of any message that has been delivered. The
   // receiver still holds those records, so a delivery only has to look at the ones after them.
@@ -47,6 +53,10 @@ pub fn Network.apply(edit self, event: Event) -> Text {
     :accept(node, voucher) => @accept(@find_node(node), voucher)
     :send(message, from, to) => @send(message, @find_node(from), @find_node(to))
     :deliver(message) => @deliver(@messages.get(message) else fail Failure.unknown)
+    :split(one, other) => @split(@find_node(one), @find_node(other))
+    :heal(one, other) => @heal(@find_node(one), @find_node(other))
+    :crash(node) => @set_down(@find_node(node), true)
+    :restart(node) => @set_down(@find_node(node), false)
     :report(node) => @report(@find_node(node))
   }
 }
@@ -64,6 +74,8 @@ fn Network.issue(edit self, voucher: Str, cents: Cents) -> Text {
 
 fn Network.accept(edit self, index: NodeIndex, voucher: Str) -> Text {
   edit node = @nodes[index]
+  if node.is_down { return "down" }
+
   match node.ledger.accept(node.name, @issued, voucher) {
     :accepted(record) => "accepted {record.id()}"
     :unissued => "refused unissued"
@@ -73,6 +85,7 @@ fn Network.accept(edit self, index: NodeIndex, voucher: Str) -> Text {
 
 fn Network.send(edit self, name: Str, from: NodeIndex, to: NodeIndex) -> Text {
   if @messages.has(name) { fail Failure.duplicate }
+  if @nodes[from].is_down { return "down" }
 
   count = @nodes[from].ledger.records.size
   @messages[name] = Message { from, to, count }
@@ -80,6 +93,9 @@ fn Network.send(edit self, name: Str, from: NodeIndex, to: NodeIndex) -> Text {
 }
 
 fn Network.deliver(edit self, message: Message) -> Text {
+  if @nodes[message.to].is_down { return "down" }
+  if @cut_links.has(link_between(message.from, message.to)) { return "blocked" }
+
   edit delivered = @delivered_counts.get_or_insert((message.from, message.to), 0)
   if message.count <= delivered { return "merged 0" }
 
@@ -89,7 +105,25 @@ fn Network.deliver(edit self, message: Message) -> Text {
   "merged {added}"
 }
 
+fn Network.split(edit self, one: NodeIndex, other: NodeIndex) -> Text {
+  if one != other { @cut_links.add(link_between(one, other)) }
+
+  "ok"
+}
+
+fn Network.heal(edit self, one: NodeIndex, other: NodeIndex) -> Text {
+  @cut_links.swap_remove(link_between(one, other))
+  "ok"
+}
+
+fn Network.set_down(edit self, index: NodeIndex, is_down: Bool) -> Text {
+  @nodes[index].is_down = is_down
+  "ok"
+}
+
 fn Network.report(self, index: NodeIndex) -> Text {
   node = @nodes[index]
+  if node.is_down { return "down" }
+
   report_text(reconcile(node.ledger.records.keys(), @issued))
 }
