@@ -1,0 +1,95 @@
+// A slow, plain version of R1 to R8, written from the spec. It shares no code with the program, and
+// takes only lines that are well formed and name declared nodes.
+
+// The stamp, the node and the voucher, so that sorting puts records in rank order.
+type Use = (Int, Text, Text)
+
+pub type Model {
+  issued: Map<Text, Int> = Map(),
+  held: Map<Text, List<Use>> = Map(),
+  messages: Map<Text, (Text, Text, List<Use>)> = Map(),
+  cuts: List<(Text, Text)> = [],
+  down: List<Text> = [],
+}
+
+pub fn Model.new(nodes: [Text]) -> Model { Model { held: Map.of(nodes, node => (node, [])) } }
+
+// Returns the answer to the line, or the word that it fails with.
+pub fn Model.answer(edit self, line: Str) -> Text {
+  match line.split(' ').list() {
+    ["issue", voucher, cents] => {
+      if @issued.has(voucher) { return "duplicate" }
+      @issued[voucher] = cents.to_int() else panic("not a number")
+    }
+    ["accept", node, voucher] => return @accept(node, voucher)
+    ["send", message, from, to] => return @send(message, from, to)
+    ["deliver", message] => return @deliver(message)
+    ["split", a, b] => if a != b { @cuts.extend([(a, b), (b, a)]) }
+    ["heal", a, b] => @cuts.retain(((x, y)) => not (x == a and y == b) and not (x == b and y == a))
+    ["crash", node] => @down.push(node)
+    ["restart", node] => @down.retain(other => other != node)
+    ["report", node] => return @report(node)
+    else => panic("not an event")
+  }
+
+  "ok"
+}
+
+fn id(use: Use) -> Text { "{use.1}:{use.0}" }
+
+fn Model.uses_of(self, node: Str, voucher: Str) -> List<Use> {
+  @held[node].filter(use => use.2 == voucher).sorted()
+}
+
+fn Model.accept(edit self, node: Str, voucher: Str) -> Text {
+  if @down.has(node) { return "down" }
+  if not @issued.has(voucher) { return "refused unissued" }
+  if @uses_of(node, voucher).first() is some(first) { return "refused spent {id(first)}" }
+
+  stamp = (@held[node].map(use => use.0).max() else 0) + 1
+  @held[node].push((stamp, node, voucher))
+  "accepted {node}:{stamp}"
+}
+
+fn Model.send(edit self, message: Str, from: Str, to: Str) -> Text {
+  if @messages.has(message) { return "duplicate" }
+  if @down.has(from) { return "down" }
+
+  @messages[message] = (from, to, @held[from])
+  "sent {@held[from].size}"
+}
+
+fn Model.deliver(edit self, message: Str) -> Text {
+  (from, to, uses) = @messages.get(message) else return "unknown"
+  if @down.has(to) { return "down" }
+  if @cuts.has((from, to)) { return "blocked" }
+
+  lacking = uses.filter(use => not @held[to].has(use))
+  @held[to].extend(lacking)
+  "merged {lacking.size}"
+}
+
+fn Model.report(self, node: Str) -> Text {
+  if @down.has(node) { return "down" }
+
+  var text = "", credits = List<(Text, Int)>()
+  for voucher in @issued.keys().sorted() {
+    uses = @uses_of(node, voucher)
+    if uses.is_empty() { continue }
+
+    text += "{voucher} {@issued[voucher]} credit {id(uses[0])}"
+    if uses.size > 1 {
+      text += " flagged " + uses[1..].map(use => id(use)).join(",")
+    }
+
+    text += "\n"
+    credits.push((uses[0].1, @issued[voucher]))
+  }
+
+  for stall in @held.keys().sorted() {
+    own = credits.filter(credit => credit.0 == stall)
+    if own.size > 0 { text += "owed {stall} {own.sum(credit => credit.1)}\n" }
+  }
+
+  text + "total {credits.sum(credit => credit.1)}"
+}
