@@ -1,6 +1,7 @@
 import random
 import ./events { parse_event }
 import ./model { Model }
+import ./records { Record }
 
 // The order of these by bytes isn't their order here, nor their order as numbers.
 const node_names: List<Text> = ["n9", "n10", "n", "-"]
@@ -47,4 +48,55 @@ fn Network.answer(edit self, line: Str) -> Text {
 test "every answer matches a plain model" (seed: u32) {
   var rng = random.new(seed), network = Network(node_names), model = Model(node_names)
   for line in random_lines(edit rng) { expect network.answer(line) == model.answer(line) }
+}
+
+fn Network.expect_same_records_to_report_alike(self) {
+  for later, node in @nodes {
+    for earlier, other in @nodes[..later] {
+      if not node.is_down and not other.is_down and node.ledger.records == other.ledger.records {
+        expect @report(later) == @report(earlier)
+      }
+    }
+  }
+}
+
+// Returns events that mend the network, and give every node all the records in a random order.
+fn full_exchange(edit rng: random.Rng) -> List<Text> {
+  var lines = List<Text>(), deliveries = List<Text>()
+  for from in node_names {
+    lines.push("restart {from}")
+    for to in node_names {
+      lines.extend(["heal {from} {to}", "send last-{from}-{to} {from} {to}"])
+      deliveries.grow_by(1 + rng.below(2), "deliver last-{from}-{to}")
+    }
+  }
+
+  rng.shuffle(edit deliveries)
+  lines + deliveries
+}
+
+test "P4: nodes that hold the same records report identically" (seed: u32) {
+  var rng = random.new(seed), network = Network(node_names)
+  for line in random_lines(edit rng) + full_exchange(edit rng) {
+    _ = network.answer(line)
+    if line.starts_with("deliver") { network.expect_same_records_to_report_alike() }
+  }
+
+  // The exchange makes sure that the comparison above had something to compare.
+  expect network.nodes.all(node => node.ledger.records == network.nodes[0].ledger.records)
+  expect network.nodes.all(node => not node.is_down)
+}
+
+test "P5: no held record is removed, and no two records share an ID" (seed: u32) {
+  var rng = random.new(seed), network = Network(node_names), by_id = Map<Text, Record>()
+  for line in random_lines(edit rng) {
+    held_before = network.nodes.map(node => node.ledger.records)
+    _ = network.answer(line)
+    for index, node in network.nodes {
+      expect node.ledger.records.has_all(held_before[index])
+      for record in node.ledger.records.difference(held_before[index]) {
+        expect by_id.get_or_insert(record.id(), record) == record
+      }
+    }
+  }
 }
