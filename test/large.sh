@@ -1,0 +1,34 @@
+#!/bin/sh
+# Runs long inputs through the built program. Each would take many minutes if the work for an event
+# grew with the number of records held.
+set -eu
+
+# One stall uploads after each sale, and the total is more than 32 bits can hold.
+awk 'BEGIN {
+  for (i = 1; i <= 200000; i++) {
+    print "issue v" i " 1000000\naccept a v" i "\nsend m" i " a office\ndeliver m" i
+  }
+  for (i = 1; i <= 200000; i++) print "deliver m" i "\naccept office v" i
+  print "report office"
+}' | timeout 60 "$PROGRAM" a office > out
+[ "$(grep -c '^merged 1$' out)" = 200000 ]
+[ "$(grep -c '^merged 0$' out)" = 200000 ]
+[ "$(grep -c '^refused spent a:' out)" = 200000 ]
+[ "$(tail -n 2 out)" = "$(printf 'owed a 200000000000\ntotal 200000000000')" ]
+
+# Many stalls all take the same voucher.
+stalls=$(seq 20000)
+{
+  echo "issue v 500"
+  for stall in $stalls; do
+    printf 'accept %s v\nsend %s %s office\ndeliver %s\n' "$stall" "$stall" "$stall" "$stall"
+  done
+  echo "report office"
+} | timeout 60 "$PROGRAM" office $stalls > out
+flagged=$(seq 2 20000 | LC_ALL=C sort | sed 's/$/:1/' | paste -sd, -)
+[ "$(tail -n 3 out)" = "$(printf 'v 500 credit 1:1 flagged %s\nowed 1 500\ntotal 500' "$flagged")" ]
+
+# A line may be any length.
+awk 'BEGIN { printf "report"; for (i = 0; i < 1000000; i++) printf "          "; print "a" }' |
+  timeout 60 "$PROGRAM" a > out
+[ "$(cat out)" = "total 0" ]
