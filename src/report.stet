@@ -23,13 +23,7 @@ fn voucher_line(settlement: Settlement) -> Text {
 // Returns the cents that each credited node has earned.
 fn amounts_owed(settlements: [Settlement]) -> Map<Text, Int> {
   // A node is owed its own credits, and so nothing for a flagged record.
-  claim every node: Text {
-    (result.get(node) else 0) == settlements.sum(settlement => if settlement.credit.node == node {
-      settlement.cents
-    } else {
-      0
-    })
-  }
+  claim every node: Text { (result.get(node) else 0) == credits_of(node, settlements) }
 
   // The treasurer pays out exactly what was credited.
   claim result.values().sum() == settlements.sum(settlement => settlement.cents)
@@ -40,4 +34,8 @@ fn amounts_owed(settlements: [Settlement]) -> Map<Text, Int> {
   }
 
   owed
+}
+
+spec fn credits_of(node: Str, settlements: [Settlement]) -> Int {
+  settlements.sum(settlement => if settlement.credit.node == node { settlement.cents } else { 0 })
 }
