@@ -30,8 +30,39 @@ pub type Network {
   // receiver still holds those records, so a delivery only has to look at the ones after them.
   delivered_counts: Map<(NodeIndex, NodeIndex), Size> = Map(),
 }
+  // Names and positions lead to each other, so no two nodes share a name.
+  claim every name, index in @node_indexes { index < @nodes.size and @nodes[index].name == name }
+  claim every index, node in @nodes { @node_indexes.get(node.name) == index }
+
+  // Every held record's voucher was issued, so a report always has an amount for it.
+  claim every node in @nodes {
+    every record in node.ledger.records { @issued.has(record.voucher) }
+  }
+
+  // No event removes a node or a held record (P5), or changes a voucher's amount (R1).
+  claim every method {
+    @nodes.size == (old @nodes).size and every index, was in old @nodes {
+      @nodes[index].name == was.name
+        and was.ledger.records.keys().is_prefix_of(@nodes[index].ledger.records.keys())
+    }
+  }
+  claim every method {
+    every voucher, cents in old @issued { @issued.get(voucher) == cents }
+  }
 
 pub fn Network.new(node_names: [Text]) -> Network {
+  claim fails == not node_names.all_distinct(name => name)
+  claim if fails { fails Failure.duplicate }
+
+  // Each node starts up, empty and connected to all others.
+  claim if succeeds {
+    result.nodes.map(node => node.name) == node_names
+      and (every node in result.nodes { not node.is_down and node.ledger.records.is_empty() })
+      and result.cut_links.is_empty()
+      and result.issued.is_empty()
+      and result.messages.is_empty()
+  }
+
   var network = Network {}
   for index, name in node_names {
     if network.node_indexes.has(name) { fail Failure.duplicate }

@@ -6,7 +6,7 @@ pub data Settlement { cents: Cents, credit: Record, flagged: List<Record> }
 
 // Gives a settlement for each recorded voucher, in name order (R8, P3).
 pub fn reconcile(records: [Record], issued: Issued) -> List<Settlement> {
-  require records.all(record => issued.has(record.voucher))
+  proved require every record in records { issued.has(record.voucher) }
 
   // Each recorded voucher has a credit, and none has two.
   claim every record in records {
