@@ -64,6 +64,10 @@ pub fn Ledger.merge(edit self, incoming: [Record]) -> Int {
       == if (old @records).has(record) or incoming.has(record) { 1 } else { 0 }
   }
 
+  claim every record: Record {
+    @records.has(record) == ((old @records).has(record) or incoming.has(record))
+  }
+
   claim result == @records.size - (old @records).size
 
   size_before = @records.size

@@ -1,8 +1,10 @@
 // The simulated nodes, and the answer to each event.
+part rules
+
 import ./events { Event, Failure }
 import ./ledger { Ledger }
 import ./reconcile { reconcile }
-import ./records { Cents, Issued }
+import ./records { Cents, Issued, Record }
 import ./report { report_text }
 
 type Node { name: Text, ledger: Ledger = Ledger(), is_down: Bool = false }
@@ -16,8 +18,8 @@ type Link = (NodeIndex, NodeIndex)
 fn link_between(one: NodeIndex, other: NodeIndex) -> Link { (min(one, other), max(one, other)) }
 
 // Stands for the sender's first `count` records. A ledger only grows at its end, so those never
-// change, and needn't be copied.
-type Message { from: NodeIndex, to: NodeIndex, count: Size }
+// change, and needn't be copied. `records` is the copy that R4 speaks of, which only proofs keep.
+type Message { from: NodeIndex, to: NodeIndex, count: Size, records: ProofOnly<List<Record>> }
 
 pub type Network {
   nodes: List<Node> = [],
@@ -34,9 +36,30 @@ pub type Network {
   claim every name, index in @node_indexes { index < @nodes.size and @nodes[index].name == name }
   claim every index, node in @nodes { @node_indexes.get(node.name) == index }
 
+  // Each cut link has one name, and no node is cut off from itself (R6).
+  claim every (one, other) in @cut_links { one < other }
+
   // Every held record's voucher was issued, so a report always has an amount for it.
   claim every node in @nodes {
     every record in node.ledger.records { @issued.has(record.voucher) }
+  }
+
+  // A message's count stands for exactly the records that it was sent with.
+  claim every _, message in @messages {
+    message.from < @nodes.size
+      and message.to < @nodes.size
+      and message.count <= @nodes[message.from].ledger.records.size
+      and message.records == @nodes[message.from].ledger.records.keys()[..message.count]
+  }
+
+  // A delivery only skips records that the receiver holds.
+  claim every (from, to), count in @delivered_counts {
+    from < @nodes.size
+      and to < @nodes.size
+      and count <= @nodes[from].ledger.records.size
+      and every record in @nodes[from].ledger.records.keys()[..count] {
+        @nodes[to].ledger.records.has(record)
+      }
   }
 
   // No event removes a node or a held record (P5), or changes a voucher's amount (R1).
@@ -48,6 +71,11 @@ pub type Network {
   }
   claim every method {
     every voucher, cents in old @issued { @issued.get(voucher) == cents }
+  }
+
+  // A message never changes, and can always be delivered again (R4, R5).
+  claim every method {
+    every name, was in old @messages { @messages.get(name) is some(now) and identical(now, was) }
   }
 
 pub fn Network.new(node_names: [Text]) -> Network {
@@ -79,11 +107,19 @@ pub fn Network.apply(edit self, event: Event) -> Text {
   // A failing event does nothing.
   claim if fails { identical(self, old self) }
 
+  claim if succeeds {
+    match event {
+      :send(name, from, to) => follows_send(old self, self, name, from, to, result)
+      :deliver(name) => follows_deliver(old self, self, name, result)
+      else => true
+    }
+  }
+
   match event {
     :issue(voucher, cents) => @issue(voucher, cents)
     :accept(node, voucher) => @accept(@find_node(node), voucher)
     :send(message, from, to) => @send(message, @find_node(from), @find_node(to))
-    :deliver(message) => @deliver(@messages.get(message) else fail Failure.unknown)
+    :deliver(message) => @deliver(message)
     :split(one, other) => @split(@find_node(one), @find_node(other))
     :heal(one, other) => @heal(@find_node(one), @find_node(other))
     :crash(node) => @set_down(@find_node(node), true)
@@ -115,15 +151,20 @@ fn Network.accept(edit self, index: NodeIndex, voucher: Str) -> Text {
 }
 
 fn Network.send(edit self, name: Str, from: NodeIndex, to: NodeIndex) -> Text {
+  proved require to < @nodes.size
+
   if @messages.has(name) { fail Failure.duplicate }
   if @nodes[from].is_down { return "down" }
 
-  count = @nodes[from].ledger.records.size
-  @messages[name] = Message { from, to, count }
-  "sent {count}"
+  held = @nodes[from].ledger.records
+  @messages[name] = Message { from, to, count: held.size, records: proof_only(held.keys()) }
+  "sent {held.size}"
 }
 
-fn Network.deliver(edit self, message: Message) -> Text {
+fn Network.deliver(edit self, name: Str) -> Text {
+  claim if succeeds { follows_deliver(old self, self, name, result) }
+
+  message = @messages.get(name) else fail Failure.unknown
   if @nodes[message.to].is_down { return "down" }
   if @cut_links.has(link_between(message.from, message.to)) { return "blocked" }
 
@@ -131,6 +172,11 @@ fn Network.deliver(edit self, message: Message) -> Text {
   if message.count <= delivered { return "merged 0" }
 
   incoming = @nodes[message.from].ledger.records_between(delivered, message.count)
+  prove every record in message.records {
+    @nodes[message.to].ledger.records.has(record) or incoming.has(record)
+  }
+
+  prove every record in incoming { message.records.has(record) }
   delivered = message.count
   added = @nodes[message.to].ledger.merge(incoming)
   "merged {added}"
