@@ -4,7 +4,7 @@ part rules
 import ./events { Event, Failure }
 import ./ledger { Ledger }
 import ./reconcile { reconcile }
-import ./records { Cents, Issued, Record }
+import ./records { Cents, Issued, Record, outranks }
 import ./report { report_text }
 
 type Node { name: Text, ledger: Ledger = Ledger(), is_down: Bool = false }
@@ -104,14 +104,26 @@ pub fn Network.new(node_names: [Text]) -> Network {
 
 // Returns the event's answer, with no LF after its last line.
 pub fn Network.apply(edit self, event: Event) -> Text {
-  // A failing event does nothing.
-  claim if fails { identical(self, old self) }
+  // An event fails exactly when the spec says so, even on a node that is down.
+  claim fails == (names_unknown(old self, event) or is_duplicate(old self, event))
+  claim if names_unknown(old self, event) { fails :unknown } else { succeeds or fails :duplicate }
 
+  // An event that fails, or is answered with `down` or `blocked`, does nothing (R6, R7).
+  claim if fails { identical(self, old self) }
+  claim if succeeds and (result == "down" or result == "blocked") { identical(self, old self) }
+
+  // Each event gives the answer and makes the change that its rule says, and no other change.
   claim if succeeds {
     match event {
-      :send(name, from, to) => follows_send(old self, self, name, from, to, result)
-      :deliver(name) => follows_deliver(old self, self, name, result)
-      else => true
+      :issue(voucher, cents) => result == "ok" and follows_issue(old self, self, voucher, cents)
+      :accept(node, voucher) => follows_accept(old self, self, node, voucher, result)
+      :send(message, from, to) => follows_send(old self, self, message, from, to, result)
+      :deliver(message) => follows_deliver(old self, self, message, result)
+      :split(one, other) => result == "ok" and sets_link(old self, self, one, other, is_cut: true)
+      :heal(one, other) => result == "ok" and sets_link(old self, self, one, other, is_cut: false)
+      :crash(node) => result == "ok" and sets_node(old self, self, node, is_down: true)
+      :restart(node) => result == "ok" and sets_node(old self, self, node, is_down: false)
+      :report(node) => identical(self, old self) and follows_report(self, node, result)
     }
   }
 
@@ -140,6 +152,9 @@ fn Network.issue(edit self, voucher: Str, cents: Cents) -> Text {
 }
 
 fn Network.accept(edit self, index: NodeIndex, voucher: Str) -> Text {
+  proved require index < @nodes.size
+  claim follows_accept(old self, self, (old @nodes)[index].name, voucher, result)
+
   edit node = @nodes[index]
   if node.is_down { return "down" }
 

@@ -2,6 +2,58 @@
 // rule, `was` is the network before the event, and `now` is the network after it.
 part of network
 
+spec fn names_unknown(was: Network, event: Event) -> Bool {
+  match event {
+    :issue(_, _) => false
+    :deliver(message) => not was.messages.has(message)
+    :accept(node, _) | :crash(node) | :restart(node) | :report(node) =>
+      not was.node_indexes.has(node)
+    :send(_, one, other) | :split(one, other) | :heal(one, other) =>
+      not was.node_indexes.has(one) or not was.node_indexes.has(other)
+  }
+}
+
+spec fn is_duplicate(was: Network, event: Event) -> Bool {
+  (event is :issue(voucher, _) and was.issued.has(voucher))
+    or (event is :send(message, _, _) and was.messages.has(message))
+}
+
+// R1: the printed list gains this voucher and no other.
+spec fn follows_issue(was: Network, now: Network, voucher: Str, cents: Int) -> Bool {
+  now.issued.get(voucher) is some(amount)
+    and amount == cents
+    and (every other: Text {
+      other == voucher or now.issued.get(other) == was.issued.get(other)
+    })
+    and identical(now, Network { ..was, issued: now.issued })
+}
+
+// R3 and R7: a node that is up decides from its own records, and stores one under its own name.
+spec fn follows_accept(was: Network, now: Network, node: Str, voucher: Str, answer: Str) -> Bool {
+  index = was.node_indexes.get(node) else return false
+  if was.nodes[index].is_down { return answer == "down" and identical(now, was) }
+  if not was.issued.has(voucher) { return answer == "refused unissued" and identical(now, was) }
+
+  before = was.nodes[index].ledger.records
+  if any held in before { held.voucher == voucher } {
+    return identical(now, was) and any first in before {
+      first.voucher == voucher
+        and answer == "refused spent {first.node}:{first.stamp}"
+        and every held in before { held.voucher != voucher or not outranks(held, first) }
+    }
+  }
+
+  after = now.nodes[index].ledger.records
+  new = after.keys().last() else return false
+  answer == "accepted {node}:{new.stamp}"
+    and new.voucher == voucher
+    and new.node == node
+    and after.keys() == before.keys() + [new]
+    and (every held in before { held.stamp < new.stamp })
+    and (new.stamp == 1 or any held in before { held.stamp + 1 == new.stamp })
+    and only_ledger_differs(was, now, index)
+}
+
 // R4 and R7: a message gets all its sender's records, unless the sender is down.
 spec fn follows_send(
   was: Network,
@@ -38,6 +90,34 @@ spec fn follows_deliver(was: Network, now: Network, name: Str, answer: Str) -> B
       after.has(record) == (before.has(record) or message.records.has(record))
     })
     and only_ledger_differs(was, now, message.to)
+}
+
+// R6: only the link between these two nodes changes, both ways, and not if they are the same node.
+spec fn sets_link(was: Network, now: Network, one: Str, other: Str, is_cut: Bool) -> Bool {
+  a = was.node_indexes.get(one) else return false
+  b = was.node_indexes.get(other) else return false
+  identical(now, Network { ..was, cut_links: now.cut_links }) and every from: NodeIndex {
+    every to: NodeIndex {
+      is_named = (from == a and to == b) or (from == b and to == a)
+      now.is_cut(from, to) == if is_named and a != b { is_cut } else { was.is_cut(from, to) }
+    }
+  }
+}
+
+// R7: only this node goes down or comes up, and it keeps its records.
+spec fn sets_node(was: Network, now: Network, node: Str, is_down: Bool) -> Bool {
+  index = was.node_indexes.get(node) else return false
+  nodes = was.nodes.with_item_at(index, Node { ..was.nodes[index], is_down })
+  identical(now.nodes, nodes) and identical(now, Network { ..was, nodes: now.nodes })
+}
+
+// R7 and R8: a node that is up reports from its own records. What's in the report is left to the
+// claims in reconcile.stet and report.stet.
+spec fn follows_report(now: Network, node: Str, answer: Str) -> Bool {
+  index = now.node_indexes.get(node) else return false
+  if now.nodes[index].is_down { return answer == "down" }
+
+  answer == report_text(reconcile(now.nodes[index].ledger.records.keys(), now.issued))
 }
 
 // This doesn't use `link_between`, so that it checks it.
