@@ -1,10 +1,10 @@
 // The simulated nodes, and the answer to each event.
-part rules
+part rules, promises
 
 import ./events { Event, Failure }
 import ./ledger { Ledger }
 import ./reconcile { reconcile }
-import ./records { Cents, Issued, Record, outranks }
+import ./records { Cents, Issued, Record, ids_differ, outranks }
 import ./report { report_text }
 
 type Node { name: Text, ledger: Ledger = Ledger(), is_down: Bool = false }
@@ -42,6 +42,22 @@ pub type Network {
   // Every held record's voucher was issued, so a report always has an amount for it.
   claim every node in @nodes {
     every record in node.ledger.records { @issued.has(record.voucher) }
+  }
+
+  // A record's own node still holds it. So that node's next stamp is above it, even after a crash.
+  claim every node in @nodes {
+    every record in node.ledger.records {
+      @node_indexes.get(record.node) is some(origin) and @nodes[origin].ledger.records.has(record)
+    }
+  }
+
+  // A node uses each stamp once. With the claim above, that gives `ids_are_unique`.
+  claim every node in @nodes {
+    every a in node.ledger.records {
+      every b in node.ledger.records {
+        if a.node == node.name and b.node == node.name and a.stamp == b.stamp { a == b }
+      }
+    }
   }
 
   // A message's count stands for exactly the records that it was sent with.

@@ -18,3 +18,8 @@ pub fn Record.rank(self) -> (Int, Str) { (@stamp, @node[..]) }
 pub spec fn outranks(a: Record, b: Record) -> Bool {
   a.stamp < b.stamp or (a.stamp == b.stamp and a.node < b.node)
 }
+
+// An ID's text gives away its node and its stamp, so a claim about those is one about IDs.
+pub proof fn ids_differ(a: Record, b: Record) {
+  claim (a.id() == b.id()) == (a.node == b.node and a.stamp == b.stamp)
+}
