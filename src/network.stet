@@ -3,8 +3,8 @@ part rules, promises
 
 import ./events { Event, Failure }
 import ./ledger { Ledger }
-import ./reconcile { reconcile }
-import ./records { Cents, Issued, Record, ids_differ, outranks }
+import ./reconcile { order_is_ignored, reconcile }
+import ./records { Cents, Issued, Record, has_unique_ids, ids_differ, outranks }
 import ./report { report_text }
 
 type Node { name: Text, ledger: Ledger = Ledger(), is_down: Bool = false }

@@ -11,3 +11,45 @@ pub proof fn ids_are_unique(network: Network, a: Record, b: Record) {
 
   ids_differ(a, b)
 }
+
+// P4: two nodes that are up and hold the same records report identically, in whatever order those
+// came. `a` and `b` may be one network, at the same time or not, or two runs with the same amounts.
+pub proof fn same_records_report_alike(a: Network, one: NodeIndex, b: Network, other: NodeIndex) {
+  require one < a.nodes.size, not a.nodes[one].is_down
+  require other < b.nodes.size, not b.nodes[other].is_down
+  require a.nodes[one].ledger.records == b.nodes[other].ledger.records
+  require every voucher, cents in a.issued { (b.issued.get(voucher) else cents) == cents }
+  claim if a.report(one) returns first and b.report(other) returns second { first == second }
+
+  ours = a.nodes[one].ledger.records
+  theirs = b.nodes[other].ledger.records
+  equal_sets_are_permutations(ours, theirs)
+  prove every record in ours {
+    a.node_indexes.get(record.node) is some(origin)
+      and a.nodes[origin].ledger.records.has(record)
+      and a.nodes[origin].name == record.node
+  }
+
+  prove every x in ours {
+    every y in ours {
+      if x.node == y.node and x.stamp == y.stamp { x == y }
+    }
+  }
+
+  prove has_unique_ids(ours.keys())
+  order_is_ignored(ours.keys(), theirs.keys(), a.issued, b.issued)
+}
+
+proof fn equal_sets_are_permutations(a: Set<Record>, b: Set<Record>) {
+  require a == b
+  claim is_permutation(a.keys(), b.keys())
+
+  prove every record: Record { a.has(record) == b.has(record) }
+  prove every record: Record {
+    a.keys().count_of(record) == if a.has(record) { 1 } else { 0 }
+  }
+
+  prove every record: Record {
+    b.keys().count_of(record) == if b.has(record) { 1 } else { 0 }
+  }
+}

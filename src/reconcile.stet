@@ -1,5 +1,5 @@
 // Decides which use of each voucher is reimbursed.
-import ./records { Cents, Issued, Record, outranks }
+import ./records { Cents, Issued, Record, has_unique_ids, outranks }
 
 // The outcome for one voucher: the record that earns its value, and the others in rank order.
 pub data Settlement { cents: Cents, credit: Record, flagged: List<Record> }
@@ -55,4 +55,44 @@ pub spec fn is_in_rank_order(records: [Record]) -> Bool {
   every later in 0..records.size {
     every earlier in 0..later { not outranks(records[later], records[earlier]) }
   }
+}
+
+// The claims above leave the order open only where two records tie in rank, and so share an ID.
+pub proof fn order_is_ignored(a: [Record], b: [Record], issued_a: Issued, issued_b: Issued) {
+  require is_permutation(a, b), has_unique_ids(a)
+  require every record in a {
+    issued_a.has(record.voucher) and issued_a.get(record.voucher) == issued_b.get(record.voucher)
+  }
+
+  claim reconcile(a, issued_a) == reconcile(b, issued_b)
+
+  left = reconcile(a, issued_a)
+  right = reconcile(b, issued_b)
+  left_names = left.map(settlement => settlement.credit.voucher)
+  right_names = right.map(settlement => settlement.credit.voucher)
+  prove every name in left_names { right_names.has(name) }
+  prove every name in right_names { left_names.has(name) }
+  same_members_sorted(left_names, right_names, (x, y) => x < y)
+  prove left.size == right.size
+  prove every at in 0..left.size { left[at] == right[at] } by {
+    voucher = left[at].credit.voucher
+    prove right[at].credit.voucher == voucher
+    permutation_filter(a, b, record => record.voucher == voucher)
+    ours = [left[at].credit] + left[at].flagged
+    theirs = [right[at].credit] + right[at].flagged
+    prove is_permutation(ours, theirs)
+    prove every record in ours { a.has(record) and record.voucher == voucher }
+    prove every record in theirs { a.has(record) and record.voucher == voucher }
+    prove is_in_rank_order(ours)
+    prove is_in_rank_order(theirs)
+    one_rank_order(ours, theirs)
+  }
+}
+
+proof fn one_rank_order(a: [Record], b: [Record]) {
+  require is_permutation(a, b), has_unique_ids(a), is_in_rank_order(a), is_in_rank_order(b)
+  claim a == b
+
+  permutation_has_same_items(a, b)
+  permutation_sorted(a, b, (x, y) => outranks(x, y))
 }

@@ -23,3 +23,11 @@ pub spec fn outranks(a: Record, b: Record) -> Bool {
 pub proof fn ids_differ(a: Record, b: Record) {
   claim (a.id() == b.id()) == (a.node == b.node and a.stamp == b.stamp)
 }
+
+pub spec fn has_unique_ids(records: [Record]) -> Bool {
+  every a in records {
+    every b in records {
+      if a.node == b.node and a.stamp == b.stamp { a == b }
+    }
+  }
+}
