@@ -2,13 +2,38 @@
 import ./reconcile { Settlement }
 
 // Returns the report's lines, with no LF after the last.
-pub fn report_text(settlements: [Settlement]) -> Text {
+pub fn report_text(settlements: [Settlement]) -> Text { report_lines(settlements).join("\n") }
+
+fn report_lines(settlements: [Settlement]) -> List<Text> {
+  // A line for each voucher comes first, and the sum of all credits comes last.
+  claim result.size > settlements.size
+  claim every at, settlement in settlements { result[at] == voucher_line(settlement) }
+  claim result[result.size - 1] == "total {settlements.sum(settlement => settlement.cents)}"
+
+  // Between them is one line for each credited node, in name order, and none for any other.
+  claim any nodes: List<Text> {
+    nodes.strictly_sorted((a, b) => a < b)
+      and (every node: Text { nodes.has(node) == is_credited(node, settlements) })
+      and result.size == settlements.size + nodes.size + 1
+      and every at, node in nodes {
+        result[settlements.size + at] == "owed {node} {credits_of(node, settlements)}"
+      }
+  }
+
   var lines = settlements.map(settlement => voucher_line(settlement))
   owed = amounts_owed(settlements)
-  for node in owed.keys().sorted() { lines.push("owed {node} {owed[node]}") }
+  nodes = owed.keys().sorted()
+  for node in nodes { lines.push("owed {node} {owed[node]}") }
 
   lines.push("total {owed.values().sum()}")
-  lines.join("\n")
+  prove nodes.strictly_sorted((a, b) => a < b)
+  prove every node: Text { nodes.has(node) == is_credited(node, settlements) }
+  prove lines.size == settlements.size + nodes.size + 1
+  prove every at, node in nodes {
+    lines[settlements.size + at] == "owed {node} {credits_of(node, settlements)}"
+  }
+
+  lines
 }
 
 fn voucher_line(settlement: Settlement) -> Text {
@@ -25,6 +50,10 @@ fn amounts_owed(settlements: [Settlement]) -> Map<Text, Int> {
   // A node is owed its own credits, and so nothing for a flagged record.
   claim every node: Text { (result.get(node) else 0) == credits_of(node, settlements) }
 
+  // A node that has only flagged records isn't listed, so nobody is owed 0.
+  claim every node: Text { result.has(node) == is_credited(node, settlements) }
+  claim every _, cents in result { cents >= 1 }
+
   // The treasurer pays out exactly what was credited.
   claim result.values().sum() == settlements.sum(settlement => settlement.cents)
 
@@ -38,4 +67,8 @@ fn amounts_owed(settlements: [Settlement]) -> Map<Text, Int> {
 
 spec fn credits_of(node: Str, settlements: [Settlement]) -> Int {
   settlements.sum(settlement => if settlement.credit.node == node { settlement.cents } else { 0 })
+}
+
+spec fn is_credited(node: Str, settlements: [Settlement]) -> Bool {
+  any settlement in settlements { settlement.credit.node == node }
 }
