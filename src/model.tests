@@ -1,5 +1,5 @@
-// A slow, plain version of R1 to R8, written from the spec. It shares no code with the program, and
-// takes only lines that are well formed and name declared nodes.
+// A slow, plain version of R1 to R8 and the failures, written from the spec. It shares no code with
+// the program.
 
 // The stamp, the node and the voucher, so that sorting puts records in rank order.
 type Use = (Int, Text, Text)
@@ -14,9 +14,56 @@ pub type Model {
 
 pub fn Model.new(nodes: [Text]) -> Model { Model { held: Map.of(nodes, node => (node, [])) } }
 
-// Returns the answer to the line, or the word that it fails with.
+// What each of an event's fields has to be, after the first.
+type Kind = node | name | cents
+
+fn kinds_after(word: Str) -> List<Kind>? {
+  match word {
+    "issue" => [:name, :cents]
+    "accept" => [:node, :name]
+    "send" => [:name, :node, :node]
+    "deliver" => [:name]
+    "split" | "heal" => [:node, :node]
+    "crash" | "restart" | "report" => [:node]
+    else => none
+  }
+}
+
+fn is_name(field: Str) -> Bool {
+  1 <= field.size <= 32
+    and field.bytes.all(byte => "abcdefghijklmnopqrstuvwxyz0123456789-".bytes.has(byte))
+}
+
+fn is_cents(field: Str) -> Bool {
+  field.to_int() is some(cents) and 1 <= cents <= 1_000_000 and field == "{cents}"
+}
+
+// Returns the first failure that applies, of those that don't depend on earlier events.
+fn Model.fault(self, fields: [Str]) -> Str? {
+  kinds = kinds_after(fields[0]) else return "malformed"
+  if fields.size - 1 < kinds.size { return "missing" }
+  if fields.size - 1 > kinds.size { return "malformed" }
+
+  for at, field in fields[1..] {
+    if not (if kinds[at] == :cents { is_cents(field) } else { is_name(field) }) {
+      return "malformed"
+    }
+  }
+
+  for at, field in fields[1..] {
+    if kinds[at] == :node and not @held.has(field) { return "unknown" }
+  }
+
+  none
+}
+
+// Returns the answer to the line, or the word that it fails with, or "" if the line is blank.
 pub fn Model.answer(edit self, line: Str) -> Text {
-  match line.split(' ').list() {
+  fields = line.split(' ').filter(field => field != "")
+  if fields.is_empty() { return "" }
+  if @fault(fields) is some(word) { return word }
+
+  match fields {
     ["issue", voucher, cents] => {
       if @issued.has(voucher) { return "duplicate" }
       @issued[voucher] = cents.to_int() else panic("not a number")

@@ -39,15 +39,47 @@ fn random_lines(edit rng: random.Rng) -> List<Text> {
   lines
 }
 
-// Returns the answer to the line, or the word that it fails with.
+// Returns the answer to the line, or the word that it fails with, or "" if the line is blank.
 fn Network.answer(edit self, line: Str) -> Text {
-  event = parse_event(line) else panic("the line is blank")
-  @apply(event) catch failure { failure.name }
+  event = parse_event(line) catch failure { return failure.name }
+  @apply(event else return "") catch failure { failure.name }
 }
 
 test "every answer matches a plain model" (seed: u32) {
   var rng = random.new(seed), network = Network(node_names), model = Model(node_names)
   for line in random_lines(edit rng) { expect network.answer(line) == model.answer(line) }
+}
+
+test "every short line gets the model's answer, however many faults it has" {
+  var network = Network(["up", "down"]), model = Model(["up", "down"])
+  for line in ["issue used 5", "send used up down", "crash down"] {
+    expect network.answer(line) == model.answer(line)
+  }
+
+  // As a name, 7 is new and undeclared. Bad is neither a name nor a number, and "" drops a field.
+  fields = ["", "up", "down", "used", "7", "Bad"]
+  var lines: List<Text> = [
+    each(
+      "issue",
+      "accept",
+      "send",
+      "deliver",
+      "split",
+      "heal",
+      "crash",
+      "restart",
+      "report",
+      "pay",
+    ),
+  ]
+  for _ in 0..4 {
+    lines = lines.flat_map(line => fields.map(field => "{line} {field}"))
+  }
+
+  for line in lines {
+    var tried = copy network, modeled = copy model
+    expect (line, tried.answer(line)) == (line, modeled.answer(line))
+  }
 }
 
 fn Network.expect_same_records_to_report_alike(self) {
