@@ -13,6 +13,7 @@ pub type Ledger {
     @first_use.get(record.voucher) is some(first) and not outranks(record, first)
   }
   claim every record in @records { record.stamp <= @highest_stamp }
+  claim @highest_stamp >= 0
   claim if @records.is_empty() {
     @highest_stamp == 0
   } else {
@@ -51,7 +52,8 @@ pub fn Ledger.accept(edit self, node: Str, issued: Issued, voucher: Str) -> Acce
   if not issued.has(voucher) { return :unissued }
   if @first_use.get(voucher) is some(first) { return :spent(first) }
 
-  record = Record { voucher, node, stamp: @highest_stamp + 1 }
+  stamp = @highest_stamp.checked_add(1) else panic("a stamp is at most the number of records")
+  record = Record { voucher, node, stamp }
   @add(record)
   :accepted(record)
 }

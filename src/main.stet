@@ -1,4 +1,6 @@
 // Takes node names as arguments, and answers each event on standard input.
+must only panic explicitly
+
 import io
 import ./events { Failure, parse_event, parse_node_names }
 import ./network { Network }

@@ -168,7 +168,7 @@ fn Network.issue(edit self, voucher: Str, cents: Cents) -> Text {
 }
 
 fn Network.accept(edit self, index: NodeIndex, voucher: Str) -> Text {
-  proved require index < @nodes.size
+  require index < @nodes.size
   claim follows_accept(old self, self, (old @nodes)[index].name, voucher, result)
 
   edit node = @nodes[index]
@@ -182,7 +182,7 @@ fn Network.accept(edit self, index: NodeIndex, voucher: Str) -> Text {
 }
 
 fn Network.send(edit self, name: Str, from: NodeIndex, to: NodeIndex) -> Text {
-  proved require to < @nodes.size
+  require from < @nodes.size, to < @nodes.size
 
   if @messages.has(name) { fail Failure.duplicate }
   if @nodes[from].is_down { return "down" }
@@ -225,11 +225,15 @@ fn Network.heal(edit self, one: NodeIndex, other: NodeIndex) -> Text {
 }
 
 fn Network.set_down(edit self, index: NodeIndex, is_down: Bool) -> Text {
+  require index < @nodes.size
+
   @nodes[index].is_down = is_down
   "ok"
 }
 
 fn Network.report(self, index: NodeIndex) -> Text {
+  require index < @nodes.size
+
   node = @nodes[index]
   if node.is_down { return "down" }
 

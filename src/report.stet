@@ -1,10 +1,19 @@
 // The treasurer's report (R8).
 import ./reconcile { Settlement }
 
+// A Map has fewer keys than this, so no more vouchers can be issued, and no sum of cents overflows.
+const max_vouchers = 1 << 32
+
 // Returns the report's lines, with no LF after the last.
-pub fn report_text(settlements: [Settlement]) -> Text { report_lines(settlements).join("\n") }
+pub fn report_text(settlements: [Settlement]) -> Text {
+  require settlements.size <= max_vouchers
+
+  report_lines(settlements).join("\n")
+}
 
 fn report_lines(settlements: [Settlement]) -> List<Text> {
+  require settlements.size <= max_vouchers
+
   // A line for each voucher comes first, and the sum of all credits comes last.
   claim result.size > settlements.size
   claim every at, settlement in settlements { result[at] == voucher_line(settlement) }
@@ -25,6 +34,9 @@ fn report_lines(settlements: [Settlement]) -> List<Text> {
   nodes = owed.keys().sorted()
   for node in nodes { lines.push("owed {node} {owed[node]}") }
 
+  prove every cents in owed.values() { cents >= 1 }
+  prove settlements.sum(settlement => settlement.cents) <= 1_000_000 * settlements.size
+  prove every count in 0..=owed.size { 0 <= owed.values()[..count].sum() <= owed.values().sum() }
   lines.push("total {owed.values().sum()}")
   prove nodes.strictly_sorted((a, b) => a < b)
   prove every node: Text { nodes.has(node) == is_credited(node, settlements) }
@@ -47,6 +59,8 @@ fn voucher_line(settlement: Settlement) -> Text {
 
 // Returns the cents that each credited node has earned.
 fn amounts_owed(settlements: [Settlement]) -> Map<Text, Int> {
+  require settlements.size <= max_vouchers
+
   // A node is owed its own credits, and so nothing for a flagged record.
   claim every node: Text { (result.get(node) else 0) == credits_of(node, settlements) }
 
