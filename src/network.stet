@@ -203,6 +203,8 @@ fn Network.deliver(edit self, name: Str) -> Text {
   if message.count <= delivered { return "merged 0" }
 
   incoming = @nodes[message.from].ledger.records_between(delivered, message.count)
+
+  // The slice has all that the receiver lacks of the message, and nothing else.
   prove every record in message.records {
     @nodes[message.to].ledger.records.has(record) or incoming.has(record)
   }

@@ -24,6 +24,8 @@ pub proof fn same_records_report_alike(a: Network, one: NodeIndex, b: Network, o
   ours = a.nodes[one].ledger.records
   theirs = b.nodes[other].ledger.records
   equal_sets_are_permutations(ours, theirs)
+
+  // Two records that name one node are both held by it, and it uses each stamp once.
   prove every record in ours {
     a.node_indexes.get(record.node) is some(origin)
       and a.nodes[origin].ledger.records.has(record)

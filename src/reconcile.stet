@@ -68,12 +68,14 @@ pub proof fn order_is_ignored(a: [Record], b: [Record], issued_a: Issued, issued
 
   left = reconcile(a, issued_a)
   right = reconcile(b, issued_b)
+
+  // Both have the same vouchers in the same order.
   left_names = left.map(settlement => settlement.credit.voucher)
   right_names = right.map(settlement => settlement.credit.voucher)
   prove every name in left_names { right_names.has(name) }
-  prove every name in right_names { left_names.has(name) }
   same_members_sorted(left_names, right_names, (x, y) => x < y)
-  prove left.size == right.size
+
+  // For each voucher, both put the same records in rank order.
   prove every at in 0..left.size { left[at] == right[at] } by {
     voucher = left[at].credit.voucher
     prove right[at].credit.voucher == voucher
@@ -83,8 +85,6 @@ pub proof fn order_is_ignored(a: [Record], b: [Record], issued_a: Issued, issued
     prove is_permutation(ours, theirs)
     prove every record in ours { a.has(record) and record.voucher == voucher }
     prove every record in theirs { a.has(record) and record.voucher == voucher }
-    prove is_in_rank_order(ours)
-    prove is_in_rank_order(theirs)
     one_rank_order(ours, theirs)
   }
 }
@@ -93,6 +93,5 @@ proof fn one_rank_order(a: [Record], b: [Record]) {
   require is_permutation(a, b), has_unique_ids(a), is_in_rank_order(a), is_in_rank_order(b)
   claim a == b
 
-  permutation_has_same_items(a, b)
   permutation_sorted(a, b, (x, y) => outranks(x, y))
 }

@@ -34,10 +34,13 @@ fn report_lines(settlements: [Settlement]) -> List<Text> {
   nodes = owed.keys().sorted()
   for node in nodes { lines.push("owed {node} {owed[node]}") }
 
+  // No partial sum overflows.
   prove every cents in owed.values() { cents >= 1 }
   prove settlements.sum(settlement => settlement.cents) <= 1_000_000 * settlements.size
   prove every count in 0..=owed.size { 0 <= owed.values()[..count].sum() <= owed.values().sum() }
   lines.push("total {owed.values().sum()}")
+
+  // This is the list of nodes that the last claim asks for.
   prove nodes.strictly_sorted((a, b) => a < b)
   prove every node: Text { nodes.has(node) == is_credited(node, settlements) }
   prove lines.size == settlements.size + nodes.size + 1
