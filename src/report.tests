@@ -20,3 +20,13 @@ test "nodes are owed their credits in name order, and flags earn nothing" {
     total 730
     """
 }
+
+test "a voucher's line names every flagged record, however many there are" {
+  var flagged = List<Record>(), expected = "v 500 credit a:1"
+  for stamp in 1..=each(0, 1, 2, 3, 120) {
+    flagged.push(record("v", "n{stamp}", stamp))
+    expected += if stamp == 1 { " flagged n1:1" } else { ",n{stamp}:{stamp}" }
+  }
+
+  expect voucher_line(Settlement { cents: 500, credit: record("v", "a", 1), flagged }) == expected
+}
