@@ -10,6 +10,9 @@
 3. A report reimburses each voucher once, to its first record in rank, and flags every other use. (P3)
 4. Two offices that hold the same records print the same report, whatever the network did. (P4)
 5. A record that a node holds is never lost, even in a crash, and no two records share an ID. (P5)
+6. A delivered message gives its receiver every record that the sender had when it was sent, and none that came later. (R4, R5)
+7. An event that fails, or answers `down` or `blocked`, changes nothing. Only the node that accepts or receives gains records, and an issued amount never changes. (R1, R6, R7)
+8. Only a node with a credit is owed anything, and what's owed adds up to the total. (R8)
 
 ## Other rules that a user would notice
 - Only a space separates fields, and only LF ends a line. A tab, a CR or a byte-order mark is part of a field, so a file with CR LF endings fails.

@@ -23,19 +23,38 @@ It answers each event, and the last answer is:
     total 500
 
 ## What's proved
-These hold for every call that returns.
+These hold for every call that returns. The proofs start from a line's fields, and stop at the answer's text, or at a report's list of lines.
+
+**The three functions**
 - **Accept (P1, `Ledger.accept` in src/ledger.stet).** A voucher is accepted exactly when it's issued and no held record names it. That adds one record, stamped one above the highest held. A refusal changes nothing, and one for a spent voucher names its first record in rank.
 - **Merge (P2, `Ledger.merge`).** The result has every record in either list exactly once, and no other, and the count is the number added. The first list is the node's ledger, which can't hold repeats. The second may be any list.
 - **Reconcile (P3, src/reconcile.stet).** Each recorded voucher has exactly one credit, for its issued amount, and that's its first record in rank. Exactly its other records are flagged. Vouchers come in name order, and flags in rank order.
-- Each node is owed the sum of its own credits, and what's owed adds up to the sum of all credits.
-- No operation on a ledger removes or reorders its records.
-- An event that fails changes no node, voucher, message or link.
+
+**After any sequence of events** (the claims on `Network` in src/network.stet, and src/promises.stet)
+- Nodes that are up and hold the same records report identically, in whatever order the records came (P4).
+- No held record is removed, and no two different records share an ID (P5).
+- Every held record's voucher was issued, and no voucher's amount or message ever changes.
+
+**Each event** (`Network.apply`, whose rules are in src/rules.stet)
+- Every event but `report` gives the answer and makes the change that R1 to R7 say, and leaves all other records, amounts, messages, links and crashes alone. So after `merged`, the receiver holds what it held before and every record that the sender had at `send`, and no other.
+- An event that fails, or answers `down` or `blocked`, changes nothing.
+- An event fails as `unknown` or `duplicate` exactly when the spec says so. `unknown` wins, and both win over `down`.
+- `report` changes nothing. It answers `down` on a node that is down, and otherwise reconciles that node's records.
+
+**A report's lines** (src/report.stet). There's one for each voucher, then an `owed` line for exactly the credited nodes, in name order, and then the total. Each node is owed the sum of its own credits, which is never 0, and what's owed adds up to the total.
+
+**Input** (src/events.stet). A line's fields are read as an event exactly when they spell it, with valid names and a valid amount. Otherwise they are `missing` if there are too few for a known event, and else `malformed`. The arguments are accepted exactly when they're one or more distinct, valid names, and each node starts up, empty and connected.
+
+**No crashes** from an index that's out of range, a voucher with no amount, or a sum of cents that overflows.
 
 ## What's only tested
-- Nodes with the same records report identically (P4), and no sequence of events removes a held record or gives two records one ID (P5). Both are tried on random runs with late, lost and repeated messages, splits and crashes.
-- Which records a delivery passes to merge, the effects of splits and crashes, and the text of every answer. Random runs are compared with a plain model of the spec, in src/model.tests.
-- Reading the arguments and events, and which failure wins.
-- Size: test/large.sh runs 1.2 million events, and 20,000 stalls that all take one voucher.
+Random runs are compared with a plain model of the spec, in src/model.tests. They have late, lost and repeated messages, splits, crashes, damaged lines and undeclared nodes. Those runs and listed examples are all that checks:
+- Cutting the input into lines and fields, and skipping blank lines.
+- That a line is parsed before it's applied, so that `missing` and `malformed` win over the other failures. Every combination of up to four fields from a small set is tried too. The same order for the arguments has only listed examples.
+- The wording of a voucher's line in a report, with its flags, and joining a report's lines.
+- Printing the answers, a failure's word and line number, and the exit code.
+
+For size, test/large.sh runs 1.2 million events, and 20,000 stalls that all take one voucher.
 
 ## What's checked at run time
-Indexes are in range, stamps and sums fit in 64 bits, and every voucher that's reconciled was issued. No input that fits in memory should be able to break these.
+Stamps and the line number fit in 64 bits. Breaking either would take 2^63 lines of input. Running out of memory isn't ruled out.
