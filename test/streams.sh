@@ -25,3 +25,12 @@ code=0
 "$PROGRAM" a < . 2> err || code=$?
 [ "$code" = 1 ]
 grep -q "can't read the events" err
+
+# The output fills up partway through the answers, and then a line fails. Exit code 2 would say that
+# the earlier answers stand.
+{ yes 'report a' | head -n 2000; echo 'report b'; } > events
+code=0
+(ulimit -f 1; "$PROGRAM" a < events > out 2> err) || code=$?
+[ "$code" = 101 ] || { echo "exit code $code, though answers were lost"; exit 1; }
+grep -q '^line 2001: unknown$' err
+grep -q "can't write the answers" err
