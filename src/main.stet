@@ -2,8 +2,12 @@
 must only panic explicitly
 
 import io
+import system { Stdout }
 import ./events { Failure, parse_event, parse_node_names }
 import ./network { Network }
+
+// The exit code that the runtime itself gives for lost output.
+const answers_lost: u8 = 101
 
 // Leaves `line_number` at the line that failed, or at 0 if the arguments did.
 fn run(edit line_number: Int) {
@@ -20,6 +24,11 @@ fn run(edit line_number: Int) {
 }
 
 fn main() -> u8 {
+  // Any other exit code says that the answers stand, so each has to have been written out.
+  claim if result != answers_lost {
+    after Console.print(_) returned _ { Stdout.flush returned :done }
+  }
+
   var line_number = 0
   run(edit line_number) catch e {
     return match e {
