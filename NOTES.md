@@ -13,9 +13,11 @@
 6. A delivered message gives its receiver every record that the sender had when it was sent, and none that came later. (R4, R5)
 7. An event that fails, or answers `down` or `blocked`, changes nothing. Only the node that accepts or receives gains records, and an issued amount never changes. (R1, R6, R7)
 8. Only a node with a credit is owed anything, and what's owed adds up to the total. (R8)
+9. Exit codes 0 and 2 mean that no answer was lost or cut short. (Failures)
 
 ## Other rules that a user would notice
 - Only a space separates fields, and only LF ends a line. A tab, a CR or a byte-order mark is part of a field, so a file with CR LF endings fails.
 - There are no options. `--help` and `--` are valid node names.
 - The arguments are judged together, so a bad name is `malformed` even if a repeated one comes before it.
 - If standard input can't be read, the program says why on standard error and exits with 1.
+- If any answer can't be written, as on a full disk, the program says so when the run ends and exits with 101, even if a line failed too. A closed pipe ends it at once, with 141.

@@ -23,12 +23,8 @@ fn run(edit line_number: Int) {
   }
 }
 
-fn main() -> u8 {
-  // Any other exit code says that the answers stand, so each has to have been written out.
-  claim if result != answers_lost {
-    after Console.print(_) returned _ { Stdout.flush returned :done }
-  }
-
+// Returns the exit code, and says why if it isn't 0.
+fn run_and_report() -> u8 {
   var line_number = 0
   run(edit line_number) catch e {
     return match e {
@@ -38,4 +34,19 @@ fn main() -> u8 {
   }
 
   0
+}
+
+fn main() -> u8 {
+  // Any other exit code says that the answers stand, so each has to have been written out.
+  claim if result != answers_lost {
+    after Console.print(_) returned _ { Stdout.flush returned :done }
+  }
+
+  code = run_and_report()
+
+  // The runtime would only report lost output if the code were 0.
+  match Stdout.flush() {
+    :done => code
+    :failed(reason) => io.report(answers_lost, "can't write the answers: {reason}")
+  }
 }
