@@ -16,6 +16,18 @@ awk 'BEGIN {
 [ "$(grep -c '^refused spent a:' out)" = 200000 ]
 [ "$(tail -n 2 out)" = "$(printf 'owed a 200000000000\ntotal 200000000000')" ]
 
+# One upload carries all of a stall's sales, and the report has a line for every one.
+awk 'BEGIN {
+  for (i = 1; i <= 200000; i++) print "issue v" i " " i "\naccept a v" i
+  print "send m a office\ndeliver m\nreport office"
+}' | timeout 60 "$PROGRAM" a office > out
+{
+  printf 'sent 200000\nmerged 200000\n'
+  seq 200000 | LC_ALL=C sort | sed 's/.*/v& & credit a:&/'
+  printf 'owed a 20000100000\ntotal 20000100000\n'
+} > expected
+tail -n +400001 out | cmp expected -
+
 # Many stalls all take the same voucher.
 stalls=$(seq 20000)
 {
