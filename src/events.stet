@@ -89,6 +89,9 @@ fn parse_name(field: Str) -> Text {
 fn parse_cents(field: Str) -> Cents {
   // An amount has one spelling, which is the way that it's printed.
   claim if succeeds { field == "{result}" } else { fails :malformed }
+
+  // These are the spec's limits, which are written out so that they check those of `Cents`.
+  claim if succeeds { 1 <= result <= 1_000_000 }
   claim every cents in 1..=1_000_000 {
     if field == "{cents}" { succeeds }
   }
