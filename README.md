@@ -23,7 +23,7 @@ It answers each event, and the last answer is:
     total 500
 
 ## What's proved
-These hold for every call that returns. The proofs start from a line's fields, and stop at the answer's text, or at a report's list of lines.
+These hold for every call that returns. The proofs of the answers start from a line's fields, and stop at the answer's text, or at a report's list of lines.
 
 **The three functions**
 - **Accept (P1, `Ledger.accept` in src/ledger.stet).** A voucher is accepted exactly when it's issued and no held record names it. That adds one record, stamped one above the highest held. A refusal changes nothing, and one for a spent voucher names its first record in rank.
@@ -41,20 +41,22 @@ These hold for every call that returns. The proofs start from a line's fields, a
 - An event fails as `unknown` or `duplicate` exactly when the spec says so. `unknown` wins, and both win over `down`.
 - `report` changes nothing. It answers `down` on a node that is down, and otherwise reconciles that node's records.
 
-**A report's lines** (src/report.stet). There's one for each voucher, then an `owed` line for exactly the credited nodes, in name order, and then the total. Each node is owed the sum of its own credits, which is never 0, and what's owed adds up to the total.
+**A report's lines** (src/report.stet). There's one for each voucher, whose contents are only tested, then an `owed` line for exactly the credited nodes, in name order, and then the total. Each node is owed the sum of its own credits, which is never 0, and what's owed adds up to the total.
 
 **Input** (src/events.stet). A line's fields are read as an event exactly when they spell it, with valid names and a valid amount. Otherwise they are `missing` if there are too few for a known event, and else `malformed`. The arguments are accepted exactly when they're one or more distinct, valid names, and each node starts up, empty and connected.
+
+**Lost answers** (`main` in src/main.stet). Unless the exit code is 101, the system has confirmed that every printed answer was written out. That doesn't cover a run that's ended by a signal, a closed pipe or a lack of memory.
 
 **No crashes** from an index that's out of range, a voucher with no amount, or a sum of cents that overflows.
 
 ## What's only tested
 Random runs are compared with a plain model of the spec, in src/model.tests. They have late, lost and repeated messages, splits, crashes, damaged lines and undeclared nodes. Those runs and listed examples are all that checks:
 - Cutting the input into lines and fields, and skipping blank lines.
-- That a line is parsed before it's applied, so that `missing` and `malformed` win over the other failures. Every combination of up to four fields from a small set is tried too. The same order for the arguments has only listed examples.
-- The wording of a voucher's line in a report, with its flags, and joining a report's lines.
-- Printing the answers, a failure's word and line number, and the exit code.
+- That each line is parsed and then applied once, in order, so that `missing` and `malformed` win over the other failures. Every combination of up to four fields from a small set is tried too. The same order for the arguments has only listed examples.
+- That a voucher's line in a report shows the amount, credit and flags that reconcile gave, and that the printed report has all its lines.
+- Printing the answers, a failure's word and line number, and which exit code goes with it.
 
-For size, test/large.sh runs 1.2 million events, and 20,000 stalls that all take one voucher.
+For size, test/large.sh runs 1.2 million events, an upload of 200,000 records, and 20,000 stalls that all take one voucher.
 
 ## What's checked at run time
 Stamps and the line number fit in 64 bits. Breaking either would take 2^63 lines of input. Running out of memory isn't ruled out.
