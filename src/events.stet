@@ -14,6 +14,7 @@ pub type Event =
   | crash(node: Text)
   | restart(node: Text)
   | report(node: Text)
+  | treasurer(node: Text)
 
 table Keyword | operand_count: Int {
   issue       | 2
@@ -25,6 +26,7 @@ table Keyword | operand_count: Int {
   crash       | 1
   restart     | 1
   report      | 1
+  treasurer   | 1
 }
 
 const max_name_bytes = 32
@@ -74,6 +76,7 @@ fn parse_fields(fields: [Str]) -> Event {
     :crash => :crash(parse_name(operands[0]))
     :restart => :restart(parse_name(operands[0]))
     :report => :report(parse_name(operands[0]))
+    :treasurer => :treasurer(parse_name(operands[0]))
   }
 }
 
@@ -124,6 +127,7 @@ spec fn spells(fields: [Str], event: Event) -> Bool {
     :crash(node) => is_line(fields, "crash", [node])
     :restart(node) => is_line(fields, "restart", [node])
     :report(node) => is_line(fields, "report", [node])
+    :treasurer(node) => is_line(fields, "treasurer", [node])
   }
 }
 
@@ -138,7 +142,7 @@ spec fn has_too_few(fields: [Str]) -> Bool {
   match word {
     "send" => fields.size < 4
     "issue" | "accept" | "split" | "heal" => fields.size < 3
-    "deliver" | "crash" | "restart" | "report" => fields.size < 2
+    "deliver" | "crash" | "restart" | "report" | "treasurer" => fields.size < 2
     else => false
   }
 }

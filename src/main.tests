@@ -183,6 +183,18 @@ test "a node, a voucher and a message may share a name, and a node may send to i
   ])
 }
 
+test "one treasurer is named, even if it's down, and never a second" with scenarios {
+  (line, word) = each(
+    ("treasurer o", "duplicate"),
+    ("treasurer a", "duplicate"),
+    ("treasurer nobody", "unknown"),
+    ("treasurer o o", "malformed"),
+    ("treasurer", "missing"),
+  )
+  input = "{each("crash", "restart")} o\ntreasurer o\n{line}\n"
+  expect_failure("a o", input, "ok\nok\n", "line 3: {word}")
+}
+
 test "given examples: bad lines" with scenarios {
   (input, stdout, message) = each(
     ("issue v\n", "", "line 1: missing"),

@@ -1,5 +1,5 @@
-// A slow, plain version of R1 to R8 and the failures, written from the spec. It shares no code with
-// the program.
+// A slow, plain version of the rules and the failures, written from the spec. It shares no code
+// with the program.
 
 // The stamp, the node and the voucher, so that sorting puts records in rank order.
 type Use = (Int, Text, Text)
@@ -10,6 +10,7 @@ pub type Model {
   messages: Map<Text, (Text, Text, List<Use>)> = Map(),
   cuts: List<(Text, Text)> = [],
   down: List<Text> = [],
+  treasurers: List<Text> = [],
 }
 
 pub fn Model.new(nodes: [Text]) -> Model { Model { held: Map.of(nodes, node => (node, [])) } }
@@ -24,7 +25,7 @@ fn kinds_after(word: Str) -> List<Kind>? {
     "send" => [:name, :node, :node]
     "deliver" => [:name]
     "split" | "heal" => [:node, :node]
-    "crash" | "restart" | "report" => [:node]
+    "crash" | "restart" | "report" | "treasurer" => [:node]
     else => none
   }
 }
@@ -76,6 +77,10 @@ pub fn Model.answer(edit self, line: Str) -> Text {
     ["crash", node] => @down.push(node)
     ["restart", node] => @down.retain(other => other != node)
     ["report", node] => return @report(node)
+    ["treasurer", node] => {
+      if not @treasurers.is_empty() { return "duplicate" }
+      @treasurers.push(node)
+    }
     else => panic("not an event")
   }
 

@@ -27,6 +27,7 @@ pub type Network {
   issued: Issued = Map(),
   messages: Map<Text, Message> = Map(),
   cut_links: Set<Link> = Set(),
+  treasurer: NodeIndex? = none,
 
   // For a sender and a receiver, the largest count of any message that has been delivered. The
   // receiver still holds those records, so a delivery only has to look at the ones after them.
@@ -94,6 +95,9 @@ pub type Network {
     every name, was in old @messages { @messages.get(name) is some(now) and identical(now, was) }
   }
 
+  // The treasurer is never replaced (R9).
+  claim every method { old @treasurer is none or @treasurer == old @treasurer }
+
 pub fn Network.new(node_names: [Text]) -> Network {
   claim fails == not node_names.all_distinct(name => name)
   claim if fails { fails Failure.duplicate }
@@ -105,6 +109,7 @@ pub fn Network.new(node_names: [Text]) -> Network {
       and result.cut_links.is_empty()
       and result.issued.is_empty()
       and result.messages.is_empty()
+      and result.treasurer is none
   }
 
   var network = Network {}
@@ -140,6 +145,7 @@ pub fn Network.apply(edit self, event: Event) -> Text {
       :crash(node) => result == "ok" and sets_node(old self, self, node, is_down: true)
       :restart(node) => result == "ok" and sets_node(old self, self, node, is_down: false)
       :report(node) => identical(self, old self) and follows_report(self, node, result)
+      :treasurer(node) => result == "ok" and follows_treasurer(old self, self, node)
     }
   }
 
@@ -153,6 +159,7 @@ pub fn Network.apply(edit self, event: Event) -> Text {
     :crash(node) => @set_down(@find_node(node), true)
     :restart(node) => @set_down(@find_node(node), false)
     :report(node) => @report(@find_node(node))
+    :treasurer(node) => @name_treasurer(@find_node(node))
   }
 }
 
@@ -240,4 +247,13 @@ fn Network.report(self, index: NodeIndex) -> Text {
   if node.is_down { return "down" }
 
   report_text(reconcile(node.ledger.records.keys(), @issued))
+}
+
+fn Network.name_treasurer(edit self, index: NodeIndex) -> Text {
+  require index < @nodes.size
+
+  if @treasurer is not none { fail Failure.duplicate }
+
+  @treasurer = index
+  "ok"
 }

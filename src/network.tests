@@ -42,6 +42,7 @@ test "every short line gets the model's answer, however many faults it has" {
       "crash",
       "restart",
       "report",
+      "treasurer",
       "pay",
     ),
   ]

@@ -17,7 +17,7 @@ pub fn random_lines(edit rng: random.Rng) -> List<Text> {
     other = any_node(edit rng)
     voucher = "v{rng.below(voucher_count)}"
     message = "m{rng.below(sent + 1)}"
-    lines.push(match rng.below(24) {
+    lines.push(match rng.below(25) {
       0..=3 => "issue {voucher} {1 + rng.below(1_000_000)}"
       4..=9 => "accept {node} {voucher}"
       10..=11 => {
@@ -30,6 +30,7 @@ pub fn random_lines(edit rng: random.Rng) -> List<Text> {
       18 => "heal {node} {other}"
       19 => "crash {node}"
       20..=22 => "restart {node}"
+      23 => "treasurer {node}"
       else => "report {node}"
     })
   }

@@ -6,7 +6,7 @@ spec fn names_unknown(was: Network, event: Event) -> Bool {
   match event {
     :issue(_, _) => false
     :deliver(message) => not was.messages.has(message)
-    :accept(node, _) | :crash(node) | :restart(node) | :report(node) =>
+    :accept(node, _) | :crash(node) | :restart(node) | :report(node) | :treasurer(node) =>
       not was.node_indexes.has(node)
     :send(_, one, other) | :split(one, other) | :heal(one, other) =>
       not was.node_indexes.has(one) or not was.node_indexes.has(other)
@@ -16,6 +16,7 @@ spec fn names_unknown(was: Network, event: Event) -> Bool {
 spec fn is_duplicate(was: Network, event: Event) -> Bool {
   (event is :issue(voucher, _) and was.issued.has(voucher))
     or (event is :send(message, _, _) and was.messages.has(message))
+    or (event is :treasurer(_) and was.treasurer is not none)
 }
 
 // R1: the printed list gains this voucher and no other.
@@ -118,6 +119,12 @@ spec fn follows_report(now: Network, node: Str, answer: Str) -> Bool {
   if now.nodes[index].is_down { return answer == "down" }
 
   answer == report_text(reconcile(now.nodes[index].ledger.records.keys(), now.issued))
+}
+
+// R9: this node becomes the treasurer, even if it's down.
+spec fn follows_treasurer(was: Network, now: Network, node: Str) -> Bool {
+  index = was.node_indexes.get(node) else return false
+  now.treasurer == index and identical(now, Network { ..was, treasurer: now.treasurer })
 }
 
 // This doesn't use `link_between`, so that it checks it.
