@@ -3,11 +3,13 @@ part rules, promises
 
 import ./events { Event, Failure }
 import ./ledger { Ledger }
+import ./payments { KnownPayments, Payments }
 import ./reconcile { order_is_ignored, reconcile }
 import ./records { Cents, Issued, Record, has_unique_ids, ids_differ, outranks }
 import ./report { report_text }
 
-type Node { name: Text, ledger: Ledger = Ledger(), is_down: Bool = false }
+// A node knows the first `payment_count` of the network's payments.
+type Node { name: Text, ledger: Ledger = Ledger(), payment_count: Size = 0, is_down: Bool = false }
 
 // A node's position among the arguments.
 type NodeIndex = Size
@@ -28,6 +30,7 @@ pub type Network {
   messages: Map<Text, Message> = Map(),
   cut_links: Set<Link> = Set(),
   treasurer: NodeIndex? = none,
+  payments: Payments = Payments(),
 
   // For a sender and a receiver, the largest count of any message that has been delivered. The
   // receiver still holds those records, so a delivery only has to look at the ones after them.
@@ -58,6 +61,13 @@ pub type Network {
       every b in node.ledger.records {
         if a.node == node.name and b.node == node.name and a.stamp == b.stamp { a == b }
       }
+    }
+  }
+
+  // A node only knows payments that were made, and it holds the records that they covered.
+  claim every node in @nodes {
+    node.payment_count <= @payments.count and every _, payout in @payments.payouts {
+      payout.number > node.payment_count or node.ledger.records.has(payout.credit)
     }
   }
 
@@ -110,6 +120,7 @@ pub fn Network.new(node_names: [Text]) -> Network {
       and result.issued.is_empty()
       and result.messages.is_empty()
       and result.treasurer is none
+      and result.payments.count == 0
   }
 
   var network = Network {}
@@ -165,6 +176,12 @@ pub fn Network.apply(edit self, event: Event) -> Text {
 
 fn Network.find_node(self, name: Str) -> NodeIndex {
   @node_indexes.get(name) else fail Failure.unknown
+}
+
+fn Network.known_at(self, index: NodeIndex) -> KnownPayments {
+  require index < @nodes.size
+
+  KnownPayments { all: @payments, count: @nodes[index].payment_count }
 }
 
 fn Network.issue(edit self, voucher: Str, cents: Cents) -> Text {
@@ -246,7 +263,7 @@ fn Network.report(self, index: NodeIndex) -> Text {
   node = @nodes[index]
   if node.is_down { return "down" }
 
-  report_text(reconcile(node.ledger.records.keys(), @issued))
+  report_text(reconcile(node.ledger.records.keys(), @issued, @known_at(index)))
 }
 
 fn Network.name_treasurer(edit self, index: NodeIndex) -> Text {

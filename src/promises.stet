@@ -12,13 +12,18 @@ pub proof fn ids_are_unique(network: Network, a: Record, b: Record) {
   ids_differ(a, b)
 }
 
-// P4: two nodes that are up and hold the same records report identically, in whatever order those
-// came. `a` and `b` may be one network, at the same time or not, or two runs with the same amounts.
+// P4: two nodes that are up and have the same records and payments report identically, in whatever
+// order those came. `a` and `b` may be one network, at the same time or not, or two runs with the
+// same amounts.
 pub proof fn same_records_report_alike(a: Network, one: NodeIndex, b: Network, other: NodeIndex) {
   require one < a.nodes.size, not a.nodes[one].is_down
   require other < b.nodes.size, not b.nodes[other].is_down
   require a.nodes[one].ledger.records == b.nodes[other].ledger.records
   require every voucher, cents in a.issued { (b.issued.get(voucher) else cents) == cents }
+  require every voucher: Text {
+    a.known_at(one).payout(voucher) == b.known_at(other).payout(voucher)
+  }
+
   claim if a.report(one) returns first and b.report(other) returns second { first == second }
 
   ours = a.nodes[one].ledger.records
@@ -39,7 +44,14 @@ pub proof fn same_records_report_alike(a: Network, one: NodeIndex, b: Network, o
   }
 
   prove has_unique_ids(ours.keys())
-  order_is_ignored(ours.keys(), theirs.keys(), a.issued, b.issued)
+  order_is_ignored(
+    ours.keys(),
+    theirs.keys(),
+    a.issued,
+    b.issued,
+    a.known_at(one),
+    b.known_at(other),
+  )
 }
 
 proof fn equal_sets_are_permutations(a: Set<Record>, b: Set<Record>) {

@@ -1,12 +1,15 @@
 // Decides which use of each voucher is reimbursed.
+import ./payments { KnownPayments, Payout }
 import ./records { Cents, Issued, Record, has_unique_ids, outranks }
 
-// The outcome for one voucher: the record that earns its value, and the others in rank order.
-pub data Settlement { cents: Cents, credit: Record, flagged: List<Record> }
+// The outcome for one voucher: the record that earns its value, the others in rank order, and the
+// number of its payment if it's paid.
+pub data Settlement { cents: Cents, credit: Record, flagged: List<Record>, payment: Int? = none }
 
-// Gives a settlement for each recorded voucher, in name order (R8, P3).
-pub fn reconcile(records: [Record], issued: Issued) -> List<Settlement> {
+// Gives a settlement for each recorded voucher, in name order (R8, R12, P3).
+pub fn reconcile(records: [Record], issued: Issued, known: KnownPayments) -> List<Settlement> {
   proved require every record in records { issued.has(record.voucher) }
+  proved require has_paid_records(records, known)
 
   // Each recorded voucher has a credit, and none has two.
   claim every record in records {
@@ -19,13 +22,11 @@ pub fn reconcile(records: [Record], issued: Issued) -> List<Settlement> {
     }
   }
 
-  // The credit is the voucher's first record in rank, and it earns the issued amount.
+  // The credit is the record that R12 names, and it earns the issued amount.
   claim every settlement in result {
-    records.has(settlement.credit)
+    is_credit(settlement.credit, records, known)
       and issued.get(settlement.credit.voucher) == settlement.cents
-      and every record in records {
-        if record.voucher == settlement.credit.voucher { not outranks(record, settlement.credit) }
-      }
+      and settlement.payment == known.payout(settlement.credit.voucher)?.number
   }
 
   // The flags are exactly the voucher's other records, in rank order.
@@ -37,18 +38,48 @@ pub fn reconcile(records: [Record], issued: Issued) -> List<Settlement> {
   }
 
   uses_by_voucher = records.group_by(record => record.voucher)
-  uses_by_voucher.keys().sorted().map(voucher => settle(uses_by_voucher[voucher], issued[voucher]))
+  uses_by_voucher.keys().sorted().map(voucher => {
+    settle(uses_by_voucher[voucher], issued[voucher], known.payout(voucher))
+  })
 }
 
-fn settle(uses: [Record], cents: Cents) -> Settlement {
+fn settle(uses: [Record], cents: Cents, payout: read Payout?) -> Settlement {
   require not uses.is_empty()
-  claim result.cents == cents
+  proved require if payout is some(paid) { uses.has(paid.credit) }
+  claim result.cents == cents and result.payment == payout?.number
   claim is_permutation([result.credit] + result.flagged, uses)
-  claim uses.has(result.credit) and every record in uses { not outranks(record, result.credit) }
+  claim uses.has(result.credit)
+  claim if payout is some(paid) {
+    result.credit == paid.credit
+  } else {
+    every record in uses { not outranks(record, result.credit) }
+  }
+
   claim is_in_rank_order(result.flagged)
 
-  ranked = uses.sorted_by(record => record.rank())
-  Settlement { cents, credit: ranked[0], flagged: ranked[1..] }
+  var ranked = uses.sorted_by(record => record.rank())
+  at = if payout is some(paid) {
+    ranked.find(paid.credit) else panic("a payment travels with its records")
+  } else {
+    0
+  }
+
+  credit = ranked.remove(at)
+  Settlement { cents, credit, flagged: ranked, payment: payout?.number }
+}
+
+// R12 in the spec's words: a voucher's credit is its paid record, or else its first in rank.
+pub spec fn is_credit(credit: Record, records: [Record], known: KnownPayments) -> Bool {
+  if not records.has(credit) { return false }
+  if known.payout(credit.voucher) is some(paid) { return credit == paid.credit }
+
+  every record in records {
+    record.voucher != credit.voucher or not outranks(record, credit)
+  }
+}
+
+pub spec fn has_paid_records(records: [Record], known: KnownPayments) -> Bool {
+  every _, payout in known.all.payouts { payout.number > known.count or records.has(payout.credit) }
 }
 
 pub spec fn is_in_rank_order(records: [Record]) -> Bool {
@@ -58,16 +89,25 @@ pub spec fn is_in_rank_order(records: [Record]) -> Bool {
 }
 
 // The claims above leave the order open only where two records tie in rank, and so share an ID.
-pub proof fn order_is_ignored(a: [Record], b: [Record], issued_a: Issued, issued_b: Issued) {
+pub proof fn order_is_ignored(
+  a: [Record],
+  b: [Record],
+  issued_a: Issued,
+  issued_b: Issued,
+  known_a: KnownPayments,
+  known_b: KnownPayments,
+) {
   require is_permutation(a, b), has_unique_ids(a)
   require every record in a {
     issued_a.has(record.voucher) and issued_a.get(record.voucher) == issued_b.get(record.voucher)
   }
 
-  claim reconcile(a, issued_a) == reconcile(b, issued_b)
+  require has_paid_records(a, known_a), has_paid_records(b, known_b)
+  require every voucher: Text { known_a.payout(voucher) == known_b.payout(voucher) }
+  claim reconcile(a, issued_a, known_a) == reconcile(b, issued_b, known_b)
 
-  left = reconcile(a, issued_a)
-  right = reconcile(b, issued_b)
+  left = reconcile(a, issued_a, known_a)
+  right = reconcile(b, issued_b, known_b)
 
   // Both have the same vouchers in the same order.
   left_names = left.map(settlement => settlement.credit.voucher)
@@ -75,13 +115,14 @@ pub proof fn order_is_ignored(a: [Record], b: [Record], issued_a: Issued, issued
   prove every name in left_names { right_names.has(name) }
   same_members_sorted(left_names, right_names, (x, y) => x < y)
 
-  // For each voucher, both put the same records in rank order.
+  // For each voucher, both credit the same record, and flag the others in rank order.
   prove every at in 0..left.size { left[at] == right[at] } by {
     voucher = left[at].credit.voucher
     prove right[at].credit.voucher == voucher
     permutation_filter(a, b, record => record.voucher == voucher)
-    ours = [left[at].credit] + left[at].flagged
-    theirs = [right[at].credit] + right[at].flagged
+    prove left[at].credit == right[at].credit
+    ours = left[at].flagged
+    theirs = right[at].flagged
     prove is_permutation(ours, theirs)
     prove every record in ours { a.has(record) and record.voucher == voucher }
     prove every record in theirs { a.has(record) and record.voucher == voucher }

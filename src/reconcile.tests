@@ -1,17 +1,37 @@
+import ./payments { Payments }
+
 const issued: Issued = Map.of_pairs([("w", 200), ("v", 500), ("unused", 1)])
 
 fn record(voucher: Str, node: Str, stamp: Int) -> Record { Record { voucher, node, stamp } }
 
-test "no records earn nothing" { expect reconcile([], issued).is_empty() }
+fn reconcile_unpaid(records: [Record]) -> List<Settlement> {
+  payments = Payments()
+  reconcile(records, issued, KnownPayments { all: payments, count: 0 })
+}
+
+test "no records earn nothing" { expect reconcile_unpaid([]).is_empty() }
 
 test "the first record in rank is credited, and the rest are flagged in rank order" {
   records = [record("w", "a", 1), record("v", "a", 10), record("v", "c", 9), record("v", "b", 9)]
-  expect reconcile(records, issued) == [
+  expect reconcile_unpaid(records) == [
     Settlement {
       cents: 500,
       credit: record("v", "b", 9),
       flagged: [record("v", "c", 9), record("v", "a", 10)],
     },
     Settlement { cents: 200, credit: record("w", "a", 1), flagged: [] },
+  ]
+}
+
+test "a known payment fixes the credit, and one that isn't known yet doesn't" {
+  v = [record("v", "a", 1), record("v", "b", 1), record("v", "c", 1)]
+  w = [record("w", "a", 2), record("w", "b", 2)]
+  var payments = Payments()
+  payments.add([v[1]])
+  payments.add([w[1]])
+  known = KnownPayments { all: payments, count: 1 }
+  expect reconcile([w[1], v[2], v[1], w[0], v[0]], issued, known) == [
+    Settlement { cents: 500, credit: v[1], flagged: [v[0], v[2]], payment: 1 },
+    Settlement { cents: 200, credit: w[0], flagged: [w[1]] },
   ]
 }

@@ -112,13 +112,14 @@ spec fn sets_node(was: Network, now: Network, node: Str, is_down: Bool) -> Bool 
   identical(now.nodes, nodes) and identical(now, Network { ..was, nodes: now.nodes })
 }
 
-// R7 and R8: a node that is up reports from its own records. What's in the report is left to the
-// claims in reconcile.stet and report.stet.
+// R7 and R8: a node that is up reports from its own records and payments. What's in the report is
+// left to the claims in reconcile.stet and report.stet.
 spec fn follows_report(now: Network, node: Str, answer: Str) -> Bool {
   index = now.node_indexes.get(node) else return false
   if now.nodes[index].is_down { return answer == "down" }
 
-  answer == report_text(reconcile(now.nodes[index].ledger.records.keys(), now.issued))
+  known = KnownPayments { all: now.payments, count: now.nodes[index].payment_count }
+  answer == report_text(reconcile(now.nodes[index].ledger.records.keys(), now.issued, known))
 }
 
 // R9: this node becomes the treasurer, even if it's down.

@@ -1,0 +1,50 @@
+// The treasurer's payments, and how many of them a node knows.
+import ./records { Record }
+
+// Says that the payment with this number covered this credit.
+pub data Payout { credit: Record, number: Int }
+
+// Every payment that has been made, as a payout for each paid voucher.
+pub type Payments { pub readonly count: Size = 0, pub readonly payouts: Map<Text, Payout> = Map() }
+  claim every voucher, payout in @payouts {
+    payout.credit.voucher == voucher and 1 <= payout.number <= @count
+  }
+
+pub fn Payments.new() -> Payments { Payments {} }
+
+// Stores one payment that covers these credits. Its number is the new `count`.
+pub fn Payments.add(edit self, credits: [Record]) {
+  // No voucher is paid twice, by two payments or within one (P6).
+  proved require every credit in credits { not @payouts.has(credit.voucher) }
+  proved require credits.all_distinct(credit => credit.voucher)
+
+  claim is_next_payment(old self, self, credits)
+
+  @count += 1
+  for credit in credits { @payouts[credit.voucher] = Payout { credit, number: @count } }
+}
+
+// `now` has all that `was` had, and one more payment, which covers exactly these credits.
+pub spec fn is_next_payment(was: Payments, now: Payments, credits: [Record]) -> Bool {
+  now.count == was.count + 1
+    and (every voucher, payout in was.payouts { now.payouts.get(voucher) == payout })
+    and (every credit in credits {
+      now.payouts.get(credit.voucher) == Payout { credit, number: now.count }
+    })
+    and every voucher, payout in now.payouts {
+      was.payouts.has(voucher) or credits.has(payout.credit)
+    }
+}
+
+// The first `count` payments. Only one node pays, and a message carries all that its sender knew,
+// so a node never knows a payment without the earlier ones.
+pub data KnownPayments { all: read Payments, count: Size }
+
+// Returns none if the voucher is unpaid, or was paid by a later payment than these.
+pub fn KnownPayments.payout(self, voucher: Str) -> read Payout? {
+  claim (result is not none) == (@all.payouts.get(voucher) is some(made) and made.number <= @count)
+  claim result is none or result == @all.payouts.get(voucher)
+
+  payout = try @all.payouts.get(voucher)
+  if payout.number <= @count { payout } else { none }
+}
