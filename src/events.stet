@@ -15,6 +15,7 @@ pub type Event =
   | restart(node: Text)
   | report(node: Text)
   | treasurer(node: Text)
+  | pay(node: Text, stall: Text)
 
 table Keyword | operand_count: Int {
   issue       | 2
@@ -27,6 +28,7 @@ table Keyword | operand_count: Int {
   restart     | 1
   report      | 1
   treasurer   | 1
+  pay         | 2
 }
 
 const max_name_bytes = 32
@@ -77,6 +79,7 @@ fn parse_fields(fields: [Str]) -> Event {
     :restart => :restart(parse_name(operands[0]))
     :report => :report(parse_name(operands[0]))
     :treasurer => :treasurer(parse_name(operands[0]))
+    :pay => :pay(parse_name(operands[0]), parse_name(operands[1]))
   }
 }
 
@@ -128,6 +131,7 @@ spec fn spells(fields: [Str], event: Event) -> Bool {
     :restart(node) => is_line(fields, "restart", [node])
     :report(node) => is_line(fields, "report", [node])
     :treasurer(node) => is_line(fields, "treasurer", [node])
+    :pay(node, stall) => is_line(fields, "pay", [node, stall])
   }
 }
 
@@ -141,7 +145,7 @@ spec fn has_too_few(fields: [Str]) -> Bool {
   word = fields.first() else return false
   match word {
     "send" => fields.size < 4
-    "issue" | "accept" | "split" | "heal" => fields.size < 3
+    "issue" | "accept" | "split" | "heal" | "pay" => fields.size < 3
     "deliver" | "crash" | "restart" | "report" | "treasurer" => fields.size < 2
     else => false
   }

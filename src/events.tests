@@ -10,10 +10,11 @@ test "only a space separates fields" {
 
 test "too few fields are missing, even if one of them is bad" {
   expect parse_event(each("issue", "issue v", "issue V", "accept a", "report")) fails :missing
+  expect parse_event(each("treasurer", "pay", "pay A")) fails :missing
 }
 
 test "an unrecognised event or an extra field is malformed" {
-  expect parse_event(each("pay", "Report a", "report a b", "issue v 1 1")) fails :malformed
+  expect parse_event(each("refund", "Report a", "report a b", "issue v 1 1")) fails :malformed
 }
 
 test "a name is 1 to 32 lower-case letters, digits and hyphens" {

@@ -195,6 +195,34 @@ test "one treasurer is named, even if it's down, and never a second" with scenar
   expect_failure("a o", input, "ok\nok\n", "line 3: {word}")
 }
 
+test "a payment covers what's owed so far, and a late record doesn't get it paid again"
+    with scenarios {
+  expect_answers("a b", [
+    ("issue v9 500", "ok"),
+    ("issue v10 200", "ok"),
+    ("accept b v9", "accepted b:1"),
+    ("accept b v10", "accepted b:2"),
+    ("pay b b", "refused unauthorized"),
+    ("treasurer b", "ok"),
+    ("pay a b", "refused unauthorized"),
+    ("pay b b", "payment 1 700 v10,v9"),
+    ("pay b b", "refused nothing"),
+    ("accept a v9", "accepted a:1"),
+    ("send late a b", "sent 1"),
+    ("deliver late", "merged 1"),
+    ("pay b a", "refused nothing"),
+    (
+      "report b",
+      "v10 200 credit b:2 paid 1\nv9 500 credit b:1 paid 1 flagged a:1\npaid b 700\ntotal 700",
+    ),
+    ("accept b v9", "refused spent a:1"),
+  ])
+}
+
+test "ticket example: an undeclared stall is unknown, even if the payer is down" with scenarios {
+  expect_failure("a o", "treasurer o\ncrash o\npay o nobody\n", "ok\nok\n", "line 3: unknown")
+}
+
 test "given examples: bad lines" with scenarios {
   (input, stdout, message) = each(
     ("issue v\n", "", "line 1: missing"),
@@ -232,6 +260,11 @@ test "the first failure that applies wins, even on a node that is down" with sce
     ("crash x", "unknown"),
     ("restart", "missing"),
     ("restart x", "unknown"),
+    ("pay x", "missing"),
+    ("pay x A", "malformed"),
+    ("pay a a a", "malformed"),
+    ("pay x a", "unknown"),
+    ("pay a x", "unknown"),
   )
   input = "issue v 1\nsend m a a\n{each("crash", "restart")} a\n{line}\n"
   expect_failure("a", input, "ok\nsent 0\nok\n", "line 4: {word}")

@@ -4,16 +4,23 @@
 // The stamp, the node and the voucher, so that sorting puts records in rank order.
 type Use = (Int, Text, Text)
 
+// A payment's number, and the uses that it covers.
+type Payment = (Int, List<Use>)
+
 pub type Model {
   issued: Map<Text, Int> = Map(),
   held: Map<Text, List<Use>> = Map(),
+  known: Map<Text, List<Payment>> = Map(),
   messages: Map<Text, (Text, Text, List<Use>)> = Map(),
   cuts: List<(Text, Text)> = [],
   down: List<Text> = [],
   treasurers: List<Text> = [],
+  payments_made: Int = 0,
 }
 
-pub fn Model.new(nodes: [Text]) -> Model { Model { held: Map.of(nodes, node => (node, [])) } }
+pub fn Model.new(nodes: [Text]) -> Model {
+  Model { held: Map.of(nodes, node => (node, [])), known: Map.of(nodes, node => (node, [])) }
+}
 
 // What each of an event's fields has to be, after the first.
 type Kind = node | name | cents
@@ -24,7 +31,7 @@ fn kinds_after(word: Str) -> List<Kind>? {
     "accept" => [:node, :name]
     "send" => [:name, :node, :node]
     "deliver" => [:name]
-    "split" | "heal" => [:node, :node]
+    "split" | "heal" | "pay" => [:node, :node]
     "crash" | "restart" | "report" | "treasurer" => [:node]
     else => none
   }
@@ -81,6 +88,7 @@ pub fn Model.answer(edit self, line: Str) -> Text {
       if not @treasurers.is_empty() { return "duplicate" }
       @treasurers.push(node)
     }
+    ["pay", node, stall] => return @pay(node, stall)
     else => panic("not an event")
   }
 
@@ -92,6 +100,24 @@ fn id(use: Use) -> Text { "{use.1}:{use.0}" }
 fn Model.uses_of(self, node: Str, voucher: Str) -> List<Use> {
   @held[node].filter(use => use.2 == voucher).sorted()
 }
+
+// Returns the number of the payment that covers this use, if the node knows of one.
+fn Model.paid_by(self, node: Str, use: Use) -> Int? {
+  @known[node].first_where(payment => payment.1.has(use))?.0
+}
+
+fn Model.credit(self, node: Str, voucher: Str) -> Use? {
+  uses = @uses_of(node, voucher)
+  uses.first_where(use => @paid_by(node, use) is not none) else uses.first()
+}
+
+// Returns the stall's paid or unpaid credits at the node, in the order of their vouchers.
+fn Model.credits(self, node: Str, stall: Str, is_paid: Bool) -> List<Use> {
+  all = @issued.keys().sorted().filter_map(voucher => @credit(node, voucher))
+  all.filter(use => use.1 == stall and (@paid_by(node, use) is not none) == is_paid)
+}
+
+fn Model.value(self, uses: [Use]) -> Int { uses.sum(use => @issued[use.2]) }
 
 fn Model.accept(edit self, node: Str, voucher: Str) -> Text {
   if @down.has(node) { return "down" }
@@ -124,24 +150,37 @@ fn Model.deliver(edit self, message: Str) -> Text {
 fn Model.report(self, node: Str) -> Text {
   if @down.has(node) { return "down" }
 
-  var text = "", credits = List<(Text, Int)>()
+  var text = "", total = 0
   for voucher in @issued.keys().sorted() {
-    uses = @uses_of(node, voucher)
-    if uses.is_empty() { continue }
+    credit = @credit(node, voucher) else continue
+    text += "{voucher} {@issued[voucher]} credit {id(credit)}"
+    if @paid_by(node, credit) is some(number) { text += " paid {number}" }
 
-    text += "{voucher} {@issued[voucher]} credit {id(uses[0])}"
-    if uses.size > 1 {
-      text += " flagged " + uses[1..].map(use => id(use)).join(",")
-    }
+    others = @uses_of(node, voucher).filter(use => use != credit)
+    if others.size > 0 { text += " flagged " + others.map(use => id(use)).join(",") }
 
     text += "\n"
-    credits.push((uses[0].1, @issued[voucher]))
+    total += @issued[voucher]
   }
 
-  for stall in @held.keys().sorted() {
-    own = credits.filter(credit => credit.0 == stall)
-    if own.size > 0 { text += "owed {stall} {own.sum(credit => credit.1)}\n" }
+  for word in ["owed", "paid"] {
+    for stall in @held.keys().sorted() {
+      own = @credits(node, stall, is_paid: word == "paid")
+      if own.size > 0 { text += "{word} {stall} {@value(own)}\n" }
+    }
   }
 
-  text + "total {credits.sum(credit => credit.1)}"
+  text + "total {total}"
+}
+
+fn Model.pay(edit self, node: Str, stall: Str) -> Text {
+  if @down.has(node) { return "down" }
+  if not @treasurers.has(node) { return "refused unauthorized" }
+
+  owed = @credits(node, stall, is_paid: false)
+  if owed.is_empty() { return "refused nothing" }
+
+  @payments_made += 1
+  @known[node].push((@payments_made, owed))
+  "payment {@payments_made} {@value(owed)} " + owed.map(use => use.2).join(",")
 }

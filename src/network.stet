@@ -3,8 +3,8 @@ part rules, promises
 
 import ./events { Event, Failure }
 import ./ledger { Ledger }
-import ./payments { KnownPayments, Payments }
-import ./reconcile { order_is_ignored, reconcile }
+import ./payments { KnownPayments, Payments, is_next_payment }
+import ./reconcile { is_owed, order_is_ignored, reconcile }
 import ./records { Cents, Issued, Record, has_unique_ids, ids_differ, outranks }
 import ./report { report_text }
 
@@ -71,6 +71,13 @@ pub type Network {
     }
   }
 
+  // The treasurer knows every payment, so it can tell whether any voucher has been paid.
+  claim if @treasurer is some(index) {
+    index < @nodes.size and @nodes[index].payment_count == @payments.count
+  } else {
+    @payments.count == 0
+  }
+
   // A message's count stands for exactly the records that it was sent with.
   claim every _, message in @messages {
     message.from < @nodes.size
@@ -107,6 +114,18 @@ pub type Network {
 
   // The treasurer is never replaced (R9).
   claim every method { old @treasurer is none or @treasurer == old @treasurer }
+
+  // A payment never changes, or gains a voucher, and a node never forgets one (P7).
+  claim every method {
+    (every voucher, payout in (old @payments).payouts { @payments.payouts.get(voucher) == payout })
+      and every voucher, payout in @payments.payouts {
+        (old @payments).payouts.has(voucher) or payout.number > (old @payments).count
+      }
+  }
+  claim every method {
+    @nodes.size == (old @nodes).size
+      and every index, was in old @nodes { @nodes[index].payment_count >= was.payment_count }
+  }
 
 pub fn Network.new(node_names: [Text]) -> Network {
   claim fails == not node_names.all_distinct(name => name)
@@ -157,6 +176,7 @@ pub fn Network.apply(edit self, event: Event) -> Text {
       :restart(node) => result == "ok" and sets_node(old self, self, node, is_down: false)
       :report(node) => identical(self, old self) and follows_report(self, node, result)
       :treasurer(node) => result == "ok" and follows_treasurer(old self, self, node)
+      :pay(node, stall) => follows_pay(old self, self, node, stall, result)
     }
   }
 
@@ -171,6 +191,7 @@ pub fn Network.apply(edit self, event: Event) -> Text {
     :restart(node) => @set_down(@find_node(node), false)
     :report(node) => @report(@find_node(node))
     :treasurer(node) => @name_treasurer(@find_node(node))
+    :pay(node, stall) => @pay(@find_node(node), @find_node(stall))
   }
 }
 
@@ -274,3 +295,24 @@ fn Network.name_treasurer(edit self, index: NodeIndex) -> Text {
   @treasurer = index
   "ok"
 }
+
+fn Network.pay(edit self, index: NodeIndex, stall: NodeIndex) -> Text {
+  require index < @nodes.size, stall < @nodes.size
+  claim follows_pay(old self, self, (old @nodes)[index].name, (old @nodes)[stall].name, result)
+
+  if @nodes[index].is_down { return "down" }
+  if @treasurer != index { return "refused unauthorized" }
+
+  credits = reconcile(@nodes[index].ledger.records.keys(), @issued, @known_at(index))
+    .filter(
+      settlement => settlement.payment is none and settlement.credit.node == @nodes[stall].name
+    )
+    .map(settlement => settlement.credit)
+  if credits.is_empty() { return "refused nothing" }
+
+  @payments.add(credits)
+  @nodes[index].payment_count = @payments.count
+  "payment {@payments.count} {credits.sum(credit => @issued[credit.voucher])} {voucher_list(credits)}"
+}
+
+fn voucher_list(credits: [Record]) -> Text { credits.map(credit => credit.voucher).join(",") }

@@ -44,6 +44,7 @@ test "every short line gets the model's answer, however many faults it has" {
       "report",
       "treasurer",
       "pay",
+      "refund",
     ),
   ]
   for _ in 0..4 {
@@ -59,7 +60,8 @@ test "every short line gets the model's answer, however many faults it has" {
 fn Network.expect_same_records_to_report_alike(self) {
   for later, node in @nodes {
     for earlier, other in @nodes[..later] {
-      if not node.is_down and not other.is_down and node.ledger.records == other.ledger.records {
+      if node.is_down or other.is_down { continue }
+      if node.ledger.records == other.ledger.records and node.payment_count == other.payment_count {
         expect @report(later) == @report(earlier)
       }
     }
@@ -81,7 +83,7 @@ fn full_exchange(edit rng: random.Rng) -> List<Text> {
   lines + deliveries
 }
 
-test "P4: nodes that hold the same records report identically" (seed: u32) {
+test "P4: nodes that have the same records and payments report identically" (seed: u32) {
   var rng = random.new(seed), network = Network(node_names)
   for line in random_lines(edit rng) + full_exchange(edit rng) {
     _ = network.answer(line)
@@ -105,4 +107,22 @@ test "P5: no held record is removed, and no two records share an ID" (seed: u32)
       }
     }
   }
+}
+
+test "P6: no voucher is paid twice, and in the end each accepted one is paid" (seed: u32) {
+  var rng = random.new(seed), network = Network(node_names)
+  var accepted = Set<Text>(), paid = Set<Text>()
+  payday = node_names.flat_map(node => node_names.map(stall => "pay {node} {stall}"))
+  for line in random_lines(edit rng) + full_exchange(edit rng) + ["treasurer n"] + payday {
+    answer = network.answer(line)
+    match (line.words().list() + answer.words().list())[..] {
+      ["accept", _, voucher, "accepted", _] => accepted.add(voucher)
+      ["pay", _, _, "payment", _, _, vouchers] => for voucher in vouchers.split(',') {
+        expect paid.add(voucher)
+      }
+      else => {}
+    }
+  }
+
+  expect paid == accepted
 }

@@ -12,12 +12,15 @@ fn any_node(edit rng: random.Rng) -> Text { node_names[rng.below(node_names.size
 // Returns a busy day's events. Its messages are delivered late, repeatedly or never.
 pub fn random_lines(edit rng: random.Rng) -> List<Text> {
   var lines = List<Text>(), sent = 0
-  for _ in 0..250 {
+
+  // Most payments come from this node, since the others' are refused.
+  office = any_node(edit rng)
+  for _ in 0..300 {
     node = any_node(edit rng)
     other = any_node(edit rng)
     voucher = "v{rng.below(voucher_count)}"
     message = "m{rng.below(sent + 1)}"
-    lines.push(match rng.below(25) {
+    lines.push(match rng.below(28) {
       0..=3 => "issue {voucher} {1 + rng.below(1_000_000)}"
       4..=9 => "accept {node} {voucher}"
       10..=11 => {
@@ -30,7 +33,9 @@ pub fn random_lines(edit rng: random.Rng) -> List<Text> {
       18 => "heal {node} {other}"
       19 => "crash {node}"
       20..=22 => "restart {node}"
-      23 => "treasurer {node}"
+      23 => "treasurer {office}"
+      24..=25 => "pay {office} {other}"
+      26 => "pay {node} {other}"
       else => "report {node}"
     })
   }

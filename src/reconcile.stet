@@ -78,6 +78,10 @@ pub spec fn is_credit(credit: Record, records: [Record], known: KnownPayments) -
   }
 }
 
+pub spec fn is_owed(record: Record, records: [Record], known: KnownPayments) -> Bool {
+  is_credit(record, records, known) and known.payout(record.voucher) is none
+}
+
 pub spec fn has_paid_records(records: [Record], known: KnownPayments) -> Bool {
   every _, payout in known.all.payouts { payout.number > known.count or records.has(payout.credit) }
 }

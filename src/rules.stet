@@ -8,7 +8,7 @@ spec fn names_unknown(was: Network, event: Event) -> Bool {
     :deliver(message) => not was.messages.has(message)
     :accept(node, _) | :crash(node) | :restart(node) | :report(node) | :treasurer(node) =>
       not was.node_indexes.has(node)
-    :send(_, one, other) | :split(one, other) | :heal(one, other) =>
+    :send(_, one, other) | :split(one, other) | :heal(one, other) | :pay(one, other) =>
       not was.node_indexes.has(one) or not was.node_indexes.has(other)
   }
 }
@@ -126,6 +126,38 @@ spec fn follows_report(now: Network, node: Str, answer: Str) -> Bool {
 spec fn follows_treasurer(was: Network, now: Network, node: Str) -> Bool {
   index = was.node_indexes.get(node) else return false
   now.treasurer == index and identical(now, Network { ..was, treasurer: now.treasurer })
+}
+
+// R10: the treasurer pays all of the stall's unpaid credits and no others, and only it knows that.
+spec fn follows_pay(was: Network, now: Network, node: Str, stall: Str, answer: Str) -> Bool {
+  index = was.node_indexes.get(node) else return false
+  if was.nodes[index].is_down { return answer == "down" and identical(now, was) }
+  if was.treasurer != index {
+    return answer == "refused unauthorized" and identical(now, was)
+  }
+
+  held = was.nodes[index].ledger.records.keys()
+  known = KnownPayments { all: was.payments, count: was.nodes[index].payment_count }
+  if every record in held { record.node != stall or not is_owed(record, held, known) } {
+    return answer == "refused nothing" and identical(now, was)
+  }
+
+  number = now.payments.count
+  payer = Node { ..was.nodes[index], payment_count: number }
+  identical(now.nodes, was.nodes.with_item_at(index, payer))
+    and identical(now, Network { ..was, nodes: now.nodes, payments: now.payments })
+    and any credits: List<Record> {
+      credits.strictly_sorted((a, b) => a.voucher < b.voucher)
+        and (every record: Record {
+          credits.has(record) == (record.node == stall and is_owed(record, held, known))
+        })
+        and is_next_payment(was.payments, now.payments, credits)
+        and answer == "payment {number} {value_of(credits, was.issued)} {voucher_list(credits)}"
+    }
+}
+
+spec fn value_of(credits: [Record], issued: Issued) -> Int {
+  credits.sum(credit => issued.get(credit.voucher) else 0)
 }
 
 // This doesn't use `link_between`, so that it checks it.
