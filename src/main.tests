@@ -219,6 +219,28 @@ test "a payment covers what's owed so far, and a late record doesn't get it paid
   ])
 }
 
+test "a message carries the payments known at send, even if it brings no new record"
+    with scenarios {
+  expect_answers("a o", [
+    ("treasurer o", "ok"),
+    ("issue v 500", "ok"),
+    ("issue w 200", "ok"),
+    ("accept o v", "accepted o:1"),
+    ("pay o o", "payment 1 500 v"),
+    ("accept o w", "accepted o:2"),
+    ("send older o a", "sent 2 payments 1"),
+    ("pay o o", "payment 2 200 w"),
+    ("send newer o a", "sent 2 payments 2"),
+    ("deliver older", "merged 2 payments 1"),
+    ("report a", "v 500 credit o:1 paid 1\nw 200 credit o:2\nowed o 200\npaid o 500\ntotal 700"),
+    ("deliver newer", "merged 0 payments 1"),
+    ("deliver older", "merged 0"),
+    ("crash a", "ok"),
+    ("restart a", "ok"),
+    ("report a", "v 500 credit o:1 paid 1\nw 200 credit o:2 paid 2\npaid o 700\ntotal 700"),
+  ])
+}
+
 test "ticket example: an undeclared stall is unknown, even if the payer is down" with scenarios {
   expect_failure("a o", "treasurer o\ncrash o\npay o nobody\n", "ok\nok\n", "line 3: unknown")
 }

@@ -11,7 +11,7 @@ pub type Model {
   issued: Map<Text, Int> = Map(),
   held: Map<Text, List<Use>> = Map(),
   known: Map<Text, List<Payment>> = Map(),
-  messages: Map<Text, (Text, Text, List<Use>)> = Map(),
+  messages: Map<Text, (Text, Text, List<Use>, List<Payment>)> = Map(),
   cuts: List<(Text, Text)> = [],
   down: List<Text> = [],
   treasurers: List<Text> = [],
@@ -133,18 +133,24 @@ fn Model.send(edit self, message: Str, from: Str, to: Str) -> Text {
   if @messages.has(message) { return "duplicate" }
   if @down.has(from) { return "down" }
 
-  @messages[message] = (from, to, @held[from])
-  "sent {@held[from].size}"
+  @messages[message] = (from, to, @held[from], @known[from])
+  "sent {@held[from].size}" + mention(@known[from])
+}
+
+fn mention(payments: [Payment]) -> Text {
+  if payments.is_empty() { "" } else { " payments {payments.size}" }
 }
 
 fn Model.deliver(edit self, message: Str) -> Text {
-  (from, to, uses) = @messages.get(message) else return "unknown"
+  (from, to, uses, payments) = @messages.get(message) else return "unknown"
   if @down.has(to) { return "down" }
   if @cuts.has((from, to)) { return "blocked" }
 
   lacking = uses.filter(use => not @held[to].has(use))
   @held[to].extend(lacking)
-  "merged {lacking.size}"
+  news = payments.filter(payment => not @known[to].has(payment))
+  @known[to].extend(news)
+  "merged {lacking.size}" + mention(news)
 }
 
 fn Model.report(self, node: Str) -> Text {

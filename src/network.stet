@@ -21,7 +21,14 @@ fn link_between(one: NodeIndex, other: NodeIndex) -> Link { (min(one, other), ma
 
 // Stands for the sender's first `count` records. A ledger only grows at its end, so those never
 // change, and needn't be copied. `records` is the copy that R4 speaks of, which only proofs keep.
-type Message { from: NodeIndex, to: NodeIndex, count: Size, records: ProofOnly<List<Record>> }
+// The message also carries the network's first `payment_count` payments.
+type Message {
+  from: NodeIndex,
+  to: NodeIndex,
+  count: Size,
+  payment_count: Size,
+  records: ProofOnly<List<Record>>,
+}
 
 pub type Network {
   nodes: List<Node> = [],
@@ -84,6 +91,13 @@ pub type Network {
       and message.to < @nodes.size
       and message.count <= @nodes[message.from].ledger.records.size
       and message.records == @nodes[message.from].ledger.records.keys()[..message.count]
+  }
+
+  // A payment travels with the records that it covered.
+  claim every _, message in @messages {
+    message.payment_count <= @payments.count and every _, payout in @payments.payouts {
+      payout.number > message.payment_count or message.records.has(payout.credit)
+    }
   }
 
   // A delivery only skips records that the receiver holds.
@@ -233,8 +247,20 @@ fn Network.send(edit self, name: Str, from: NodeIndex, to: NodeIndex) -> Text {
   if @nodes[from].is_down { return "down" }
 
   held = @nodes[from].ledger.records
-  @messages[name] = Message { from, to, count: held.size, records: proof_only(held.keys()) }
-  "sent {held.size}"
+  payment_count = @nodes[from].payment_count
+  @messages[name] = Message {
+    from,
+    to,
+    count: held.size,
+    payment_count,
+    records: proof_only(held.keys()),
+  }
+
+  "sent {held.size}{payments_suffix(payment_count)}"
+}
+
+fn payments_suffix(count: Int) -> Text {
+  if count == 0 { "" } else { " payments {count}" }
 }
 
 fn Network.deliver(edit self, name: Str) -> Text {
@@ -245,9 +271,8 @@ fn Network.deliver(edit self, name: Str) -> Text {
   if @cut_links.has(link_between(message.from, message.to)) { return "blocked" }
 
   edit delivered = @delivered_counts.get_or_insert((message.from, message.to), 0)
-  if message.count <= delivered { return "merged 0" }
-
-  incoming = @nodes[message.from].ledger.records_between(delivered, message.count)
+  start = min(delivered, message.count)
+  incoming = @nodes[message.from].ledger.records_between(start, message.count)
 
   // The slice has all that the receiver lacks of the message, and nothing else.
   prove every record in message.records {
@@ -255,9 +280,13 @@ fn Network.deliver(edit self, name: Str) -> Text {
   }
 
   prove every record in incoming { message.records.has(record) }
-  delivered = message.count
-  added = @nodes[message.to].ledger.merge(incoming)
-  "merged {added}"
+  delivered = max(delivered, message.count)
+
+  edit receiver = @nodes[message.to]
+  added = receiver.ledger.merge(incoming)
+  learned = max(message.payment_count - receiver.payment_count, 0)
+  receiver.payment_count += learned
+  "merged {added}{payments_suffix(learned)}"
 }
 
 fn Network.split(edit self, one: NodeIndex, other: NodeIndex) -> Text {

@@ -68,7 +68,8 @@ fn Network.expect_same_records_to_report_alike(self) {
   }
 }
 
-// Returns events that mend the network, and give every node all the records in a random order.
+// Returns events that mend the network, and give every node all the records and payments in a
+// random order.
 fn full_exchange(edit rng: random.Rng) -> List<Text> {
   var lines = List<Text>(), deliveries = List<Text>()
   for from in node_names {
@@ -92,6 +93,7 @@ test "P4: nodes that have the same records and payments report identically" (see
 
   // The exchange makes sure that the comparison above had something to compare.
   expect network.nodes.all(node => node.ledger.records == network.nodes[0].ledger.records)
+  expect network.nodes.all(node => node.payment_count == network.payments.count)
   expect network.nodes.all(node => not node.is_down)
 }
 
@@ -125,4 +127,21 @@ test "P6: no voucher is paid twice, and in the end each accepted one is paid" (s
   }
 
   expect paid == accepted
+}
+
+test "P7: once a node reports a credit as paid, it always does" (seed: u32) {
+  var rng = random.new(seed), network = Network(node_names)
+  var paid = node_names.map(_ => Set<Text>())
+  for line in random_lines(edit rng) + full_exchange(edit rng) {
+    _ = network.answer(line)
+    for index, node in network.nodes {
+      if node.is_down { continue }
+
+      // More flags may come, so they're left out.
+      lines = network.report(index).lines().filter(text => text.contains(" paid "))
+      now = Set.of(lines.map(text => "{text.cut_text(" flagged ").0}"))
+      expect now.has_all(paid[index])
+      paid[index] = now
+    }
+  }
 }

@@ -52,10 +52,10 @@ spec fn follows_accept(was: Network, now: Network, node: Str, voucher: Str, answ
     and after.keys() == before.keys() + [new]
     and (every held in before { held.stamp < new.stamp })
     and (new.stamp == 1 or any held in before { held.stamp + 1 == new.stamp })
-    and only_ledger_differs(was, now, index)
+    and only_node_differs(was, now, index, was.nodes[index].payment_count)
 }
 
-// R4 and R7: a message gets all its sender's records, unless the sender is down.
+// R4, R7 and R11: a message gets all its sender's records and payments, unless the sender is down.
 spec fn follows_send(
   was: Network,
   now: Network,
@@ -70,15 +70,17 @@ spec fn follows_send(
 
   held = was.nodes[sender].ledger.records.keys()
   message = now.messages.get(name) else return false
-  answer == "sent {held.size}"
+  is_count_answer(answer, "sent", held.size, was.nodes[sender].payment_count)
     and message.from == sender
     and message.to == receiver
     and message.records == held
+    and message.payment_count == was.nodes[sender].payment_count
     and (every other, _ in now.messages { other == name or was.messages.has(other) })
     and identical(now, Network { ..was, messages: now.messages })
 }
 
-// R5 to R7: the receiver gains the message's records and no others, unless it's down or cut off.
+// R5 to R7, and R11: the receiver gains the message's records and payments and no others, unless
+// it's down or cut off.
 spec fn follows_deliver(was: Network, now: Network, name: Str, answer: Str) -> Bool {
   message = was.messages.get(name) else return false
   if was.nodes[message.to].is_down { return answer == "down" and identical(now, was) }
@@ -86,11 +88,19 @@ spec fn follows_deliver(was: Network, now: Network, name: Str, answer: Str) -> B
 
   before = was.nodes[message.to].ledger.records
   after = now.nodes[message.to].ledger.records
-  answer == "merged {after.size - before.size}"
+  knew = was.nodes[message.to].payment_count
+  knows = max(knew, message.payment_count)
+  is_count_answer(answer, "merged", after.size - before.size, knows - knew)
     and (every record: Record {
       after.has(record) == (before.has(record) or message.records.has(record))
     })
-    and only_ledger_differs(was, now, message.to)
+    and only_node_differs(was, now, message.to, knows)
+}
+
+spec fn is_count_answer(answer: Str, word: Str, records: Int, payments: Int) -> Bool {
+  if payments == 0 { return answer == "{word} {records}" }
+
+  answer == "{word} {records} payments {payments}"
 }
 
 // R6: only the link between these two nodes changes, both ways, and not if they are the same node.
@@ -105,7 +115,7 @@ spec fn sets_link(was: Network, now: Network, one: Str, other: Str, is_cut: Bool
   }
 }
 
-// R7: only this node goes down or comes up, and it keeps its records.
+// R7: only this node goes down or comes up, and it keeps its records and payments.
 spec fn sets_node(was: Network, now: Network, node: Str, is_down: Bool) -> Bool {
   index = was.node_indexes.get(node) else return false
   nodes = was.nodes.with_item_at(index, Node { ..was.nodes[index], is_down })
@@ -165,9 +175,15 @@ spec fn Network.is_cut(self, one: NodeIndex, other: NodeIndex) -> Bool {
   @cut_links.has((one, other)) or @cut_links.has((other, one))
 }
 
-// Leaves out `delivered_counts`, which is a cache with a claim of its own.
-spec fn only_ledger_differs(was: Network, now: Network, changed: NodeIndex) -> Bool {
-  node = Node { ..was.nodes[changed], ledger: now.nodes[changed].ledger }
+// Only this node's ledger may have changed, and it now knows `payment_count` payments. Leaves out
+// `delivered_counts`, which is a cache with a claim of its own.
+spec fn only_node_differs(
+  was: Network,
+  now: Network,
+  changed: NodeIndex,
+  payment_count: Size,
+) -> Bool {
+  node = Node { ..was.nodes[changed], ledger: now.nodes[changed].ledger, payment_count }
   identical(now.nodes, was.nodes.with_item_at(changed, node))
     and identical(now, Network { ..was, nodes: now.nodes, delivered_counts: now.delivered_counts })
 }
