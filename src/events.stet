@@ -16,6 +16,7 @@ pub type Event =
   | report(node: Text)
   | treasurer(node: Text)
   | pay(node: Text, stall: Text)
+  | statement(node: Text, stall: Text)
 
 table Keyword | operand_count: Int {
   issue       | 2
@@ -29,6 +30,7 @@ table Keyword | operand_count: Int {
   report      | 1
   treasurer   | 1
   pay         | 2
+  statement   | 2
 }
 
 const max_name_bytes = 32
@@ -80,6 +82,7 @@ fn parse_fields(fields: [Str]) -> Event {
     :report => :report(parse_name(operands[0]))
     :treasurer => :treasurer(parse_name(operands[0]))
     :pay => :pay(parse_name(operands[0]), parse_name(operands[1]))
+    :statement => :statement(parse_name(operands[0]), parse_name(operands[1]))
   }
 }
 
@@ -132,6 +135,7 @@ spec fn spells(fields: [Str], event: Event) -> Bool {
     :report(node) => is_line(fields, "report", [node])
     :treasurer(node) => is_line(fields, "treasurer", [node])
     :pay(node, stall) => is_line(fields, "pay", [node, stall])
+    :statement(node, stall) => is_line(fields, "statement", [node, stall])
   }
 }
 
@@ -145,7 +149,7 @@ spec fn has_too_few(fields: [Str]) -> Bool {
   word = fields.first() else return false
   match word {
     "send" => fields.size < 4
-    "issue" | "accept" | "split" | "heal" | "pay" => fields.size < 3
+    "issue" | "accept" | "split" | "heal" | "pay" | "statement" => fields.size < 3
     "deliver" | "crash" | "restart" | "report" | "treasurer" => fields.size < 2
     else => false
   }

@@ -86,6 +86,21 @@ pub fn Ledger.records_between(self, start: Size, end: Size) -> List<Record> {
   List.filled_by(end - start, offset => @records.key_at(start + offset))
 }
 
+// Returns the first in rank of the records for this one's voucher.
+pub fn Ledger.first_use_of(self, record: Record) -> read Record {
+  proved require @records.has(record)
+  claim @records.has(result) and result.voucher == record.voucher and every held in @records {
+    if held.voucher == record.voucher { not outranks(held, result) }
+  }
+
+  @first_use[record.voucher]
+}
+
+// Returns the records that this stall accepted, in the order of arrival.
+pub fn Ledger.sales_of(self, stall: Str) -> List<Record> {
+  @records.filter_map(record => if record.node == stall { record } else { none })
+}
+
 // Does nothing if the record is already held.
 fn Ledger.add(edit self, record: Record) {
   claim @records.keys()

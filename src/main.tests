@@ -241,6 +241,24 @@ test "a message carries the payments known at send, even if it brings no new rec
   ])
 }
 
+test "a statement shows which of a stall's sales are paid, flagged and owed" with scenarios {
+  expect_answers("a o", [
+    ("treasurer o", "ok"),
+    ("issue z 500", "ok"),
+    ("issue y 200", "ok"),
+    ("issue x 30", "ok"),
+    ("accept o z", "accepted o:1"),
+    ("pay o o", "payment 1 500 z"),
+    ("accept o y", "accepted o:2"),
+    ("accept o x", "accepted o:3"),
+    ("accept a y", "accepted a:1"),
+    ("send m a o", "sent 1"),
+    ("deliver m", "merged 1"),
+    ("statement o o", "o:1 z 500 paid 1\no:2 y 200 flagged for a:1\no:3 x 30 owed\nbalance 30"),
+    ("statement a o", "balance 0"),
+  ])
+}
+
 test "ticket example: an undeclared stall is unknown, even if the payer is down" with scenarios {
   expect_failure("a o", "treasurer o\ncrash o\npay o nobody\n", "ok\nok\n", "line 3: unknown")
 }
@@ -287,6 +305,9 @@ test "the first failure that applies wins, even on a node that is down" with sce
     ("pay a a a", "malformed"),
     ("pay x a", "unknown"),
     ("pay a x", "unknown"),
+    ("statement a a a", "malformed"),
+    ("statement x a", "unknown"),
+    ("statement a x", "unknown"),
   )
   input = "issue v 1\nsend m a a\n{each("crash", "restart")} a\n{line}\n"
   expect_failure("a", input, "ok\nsent 0\nok\n", "line 4: {word}")

@@ -31,7 +31,7 @@ fn kinds_after(word: Str) -> List<Kind>? {
     "accept" => [:node, :name]
     "send" => [:name, :node, :node]
     "deliver" => [:name]
-    "split" | "heal" | "pay" => [:node, :node]
+    "split" | "heal" | "pay" | "statement" => [:node, :node]
     "crash" | "restart" | "report" | "treasurer" => [:node]
     else => none
   }
@@ -89,6 +89,7 @@ pub fn Model.answer(edit self, line: Str) -> Text {
       @treasurers.push(node)
     }
     ["pay", node, stall] => return @pay(node, stall)
+    ["statement", node, stall] => return @statement(node, stall)
     else => panic("not an event")
   }
 
@@ -189,4 +190,23 @@ fn Model.pay(edit self, node: Str, stall: Str) -> Text {
   @payments_made += 1
   @known[node].push((@payments_made, owed))
   "payment {@payments_made} {@value(owed)} " + owed.map(use => use.2).join(",")
+}
+
+fn Model.statement(self, node: Str, stall: Str) -> Text {
+  if @down.has(node) { return "down" }
+
+  var text = ""
+  for use in @held[node].filter(use => use.1 == stall).sorted() {
+    credit = @credit(node, use.2) else panic("a recorded voucher has a credit")
+    text += "{id(use)} {use.2} {@issued[use.2]} "
+    text += if @paid_by(node, use) is some(number) {
+      "paid {number}\n"
+    } else if use == credit {
+      "owed\n"
+    } else {
+      "flagged for {id(credit)}\n"
+    }
+  }
+
+  text + "balance {@value(@credits(node, stall, is_paid: false))}"
 }

@@ -1,6 +1,7 @@
 // The simulated nodes, and the answer to each event.
 part rules, promises
 
+import ./account { statement_text, total_cents, value_of }
 import ./events { Event, Failure }
 import ./ledger { Ledger }
 import ./payments { KnownPayments, Payments, is_next_payment }
@@ -191,6 +192,8 @@ pub fn Network.apply(edit self, event: Event) -> Text {
       :report(node) => identical(self, old self) and follows_report(self, node, result)
       :treasurer(node) => result == "ok" and follows_treasurer(old self, self, node)
       :pay(node, stall) => follows_pay(old self, self, node, stall, result)
+      :statement(node, stall) =>
+        identical(self, old self) and follows_statement(self, node, stall, result)
     }
   }
 
@@ -206,6 +209,7 @@ pub fn Network.apply(edit self, event: Event) -> Text {
     :report(node) => @report(@find_node(node))
     :treasurer(node) => @name_treasurer(@find_node(node))
     :pay(node, stall) => @pay(@find_node(node), @find_node(stall))
+    :statement(node, stall) => @statement(@find_node(node), @find_node(stall))
   }
 }
 
@@ -341,7 +345,16 @@ fn Network.pay(edit self, index: NodeIndex, stall: NodeIndex) -> Text {
 
   @payments.add(credits)
   @nodes[index].payment_count = @payments.count
-  "payment {@payments.count} {credits.sum(credit => @issued[credit.voucher])} {voucher_list(credits)}"
+  "payment {@payments.count} {total_cents(credits, @issued)} {voucher_list(credits)}"
 }
 
 fn voucher_list(credits: [Record]) -> Text { credits.map(credit => credit.voucher).join(",") }
+
+fn Network.statement(self, index: NodeIndex, stall: NodeIndex) -> Text {
+  require index < @nodes.size, stall < @nodes.size
+
+  node = @nodes[index]
+  if node.is_down { return "down" }
+
+  statement_text(node.ledger, @issued, @known_at(index), @nodes[stall].name)
+}

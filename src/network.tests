@@ -44,6 +44,7 @@ test "every short line gets the model's answer, however many faults it has" {
       "report",
       "treasurer",
       "pay",
+      "statement",
       "refund",
     ),
   ]
@@ -63,6 +64,9 @@ fn Network.expect_same_records_to_report_alike(self) {
       if node.is_down or other.is_down { continue }
       if node.ledger.records == other.ledger.records and node.payment_count == other.payment_count {
         expect @report(later) == @report(earlier)
+        for stall in 0..@nodes.size {
+          expect @statement(later, stall) == @statement(earlier, stall)
+        }
       }
     }
   }
@@ -84,7 +88,9 @@ fn full_exchange(edit rng: random.Rng) -> List<Text> {
   lines + deliveries
 }
 
-test "P4: nodes that have the same records and payments report identically" (seed: u32) {
+test "P4: nodes that have the same records and payments print the same reports and statements" (
+  seed: u32,
+) {
   var rng = random.new(seed), network = Network(node_names)
   for line in random_lines(edit rng) + full_exchange(edit rng) {
     _ = network.answer(line)

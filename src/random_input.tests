@@ -20,7 +20,7 @@ pub fn random_lines(edit rng: random.Rng) -> List<Text> {
     other = any_node(edit rng)
     voucher = "v{rng.below(voucher_count)}"
     message = "m{rng.below(sent + 1)}"
-    lines.push(match rng.below(28) {
+    lines.push(match rng.below(30) {
       0..=3 => "issue {voucher} {1 + rng.below(1_000_000)}"
       4..=9 => "accept {node} {voucher}"
       10..=11 => {
@@ -36,6 +36,7 @@ pub fn random_lines(edit rng: random.Rng) -> List<Text> {
       23 => "treasurer {office}"
       24..=25 => "pay {office} {other}"
       26 => "pay {node} {other}"
+      27..=28 => "statement {node} {other}"
       else => "report {node}"
     })
   }

@@ -6,6 +6,9 @@ pub type Stamp = Int where it >= 1
 // The printed list that every node knows, which gives each voucher's value.
 pub type Issued = Map<Text, Cents>
 
+// A Map has fewer keys than this, so no more vouchers can be issued, and no sum of cents overflows.
+pub const max_vouchers = 1 << 32
+
 // Says that a node accepted a voucher.
 pub data Record { voucher: Text, node: Text, stamp: Stamp }
 

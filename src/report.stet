@@ -1,8 +1,6 @@
 // The treasurer's report (R8).
 import ./reconcile { Settlement }
-
-// A Map has fewer keys than this, so no more vouchers can be issued, and no sum of cents overflows.
-const max_vouchers = 1 << 32
+import ./records { max_vouchers }
 
 // Whether a credit has been paid. A case's name is the word that's printed.
 type Status = owed | paid

@@ -8,8 +8,11 @@ spec fn names_unknown(was: Network, event: Event) -> Bool {
     :deliver(message) => not was.messages.has(message)
     :accept(node, _) | :crash(node) | :restart(node) | :report(node) | :treasurer(node) =>
       not was.node_indexes.has(node)
-    :send(_, one, other) | :split(one, other) | :heal(one, other) | :pay(one, other) =>
-      not was.node_indexes.has(one) or not was.node_indexes.has(other)
+    :send(_, one, other)
+      | :split(one, other)
+      | :heal(one, other)
+      | :pay(one, other)
+      | :statement(one, other) => not was.node_indexes.has(one) or not was.node_indexes.has(other)
   }
 }
 
@@ -166,8 +169,14 @@ spec fn follows_pay(was: Network, now: Network, node: Str, stall: Str, answer: S
     }
 }
 
-spec fn value_of(credits: [Record], issued: Issued) -> Int {
-  credits.sum(credit => issued.get(credit.voucher) else 0)
+// R7 and R13: a node that is up answers from its own records and payments. What's in the statement
+// is left to the claims in account.stet.
+spec fn follows_statement(now: Network, node: Str, stall: Str, answer: Str) -> Bool {
+  index = now.node_indexes.get(node) else return false
+  if now.nodes[index].is_down { return answer == "down" }
+
+  known = KnownPayments { all: now.payments, count: now.nodes[index].payment_count }
+  answer == statement_text(now.nodes[index].ledger, now.issued, known, stall)
 }
 
 // This doesn't use `link_between`, so that it checks it.

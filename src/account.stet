@@ -1,0 +1,80 @@
+// One stall's money, as one node's records and payments show it. This looks only at the stall's
+// own records, and not at the whole report.
+import ./ledger { Ledger }
+import ./payments { KnownPayments }
+import ./reconcile { has_paid_records, is_credit, is_owed }
+import ./records { Issued, Record, max_vouchers }
+
+// Returns the statement's lines, with no LF after the last (R13).
+pub fn statement_text(ledger: Ledger, issued: Issued, known: KnownPayments, stall: Str) -> Text {
+  proved require every record in ledger.records { issued.has(record.voucher) }
+  proved require has_paid_records(ledger.records.keys(), known)
+
+  statement_lines(ledger, issued, known, stall).join("\n")
+}
+
+fn statement_lines(ledger: Ledger, issued: Issued, known: KnownPayments, stall: Str) -> List<Text> {
+  proved require every record in ledger.records { issued.has(record.voucher) }
+  proved require has_paid_records(ledger.records.keys(), known)
+
+  sales = ledger.sales_of(stall).sorted_by(sale => sale.stamp)
+  balance = total_cents(sales.filter(sale => is_unpaid_credit(sale, ledger, known)), issued)
+  sales.map(sale => sale_line(sale, ledger, issued, known)) + ["balance {balance}"]
+}
+
+fn sale_line(sale: Record, ledger: Ledger, issued: Issued, known: KnownPayments) -> Text {
+  proved require ledger.records.has(sale), issued.has(sale.voucher)
+  proved require has_paid_records(ledger.records.keys(), known)
+  claim is_sale_line(result, sale, ledger.records.keys(), issued, known)
+
+  start = "{sale.id()} {sale.voucher} {issued[sale.voucher]}"
+  payout = known.payout(sale.voucher)
+  credit = if payout is some(paid) { paid.credit } else { ledger.first_use_of(sale) }
+  if credit != sale { return "{start} flagged for {credit.id()}" }
+
+  if payout is some(paid) { "{start} paid {paid.number}" } else { "{start} owed" }
+}
+
+fn is_unpaid_credit(sale: Record, ledger: Ledger, known: KnownPayments) -> Bool {
+  proved require ledger.records.has(sale)
+  claim result == is_owed(sale, ledger.records.keys(), known)
+
+  known.payout(sale.voucher) is none and ledger.first_use_of(sale) == sale
+}
+
+pub fn total_cents(credits: [Record], issued: Issued) -> Int {
+  require credits.size <= max_vouchers
+  proved require every credit in credits { issued.has(credit.voucher) }
+  claim result == value_of(credits, issued)
+
+  credits.sum(credit => Int(issued[credit.voucher]))
+}
+
+pub spec fn value_of(credits: [Record], issued: Issued) -> Int {
+  credits.sum(credit => issued.get(credit.voucher) else 0)
+}
+
+// R13's three kinds of line. `is_credit` is also what decides a report's credits.
+spec fn is_sale_line(
+  line: Str,
+  sale: Record,
+  held: [Record],
+  issued: Issued,
+  known: KnownPayments,
+) -> Bool {
+  cents = issued.get(sale.voucher) else return false
+  if not is_credit(sale, held, known) {
+    return any credit in held {
+      credit.voucher == sale.voucher
+        and is_credit(credit, held, known)
+        and line
+          == "{sale.node}:{sale.stamp} {sale.voucher} {cents} flagged for {credit.node}:{credit.stamp}"
+    }
+  }
+
+  if known.payout(sale.voucher) is some(payout) {
+    return line == "{sale.node}:{sale.stamp} {sale.voucher} {cents} paid {payout.number}"
+  }
+
+  line == "{sale.node}:{sale.stamp} {sale.voucher} {cents} owed"
+}
