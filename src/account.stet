@@ -35,6 +35,17 @@ fn sale_line(sale: Record, ledger: Ledger, issued: Issued, known: KnownPayments)
   if payout is some(paid) { "{start} paid {paid.number}" } else { "{start} owed" }
 }
 
+// Returns what the node's report owes the stall, in the order of the vouchers' names (R10).
+pub fn unpaid_credits(ledger: Ledger, known: KnownPayments, stall: Str) -> List<Record> {
+  claim result.strictly_sorted((a, b) => a.voucher < b.voucher)
+  claim every record: Record {
+    result.has(record) == (record.node == stall and is_owed(record, ledger.records.keys(), known))
+  }
+
+  unpaid = ledger.sales_of(stall).filter(sale => is_unpaid_credit(sale, ledger, known))
+  unpaid.sorted_by(credit => credit.voucher[..])
+}
+
 fn is_unpaid_credit(sale: Record, ledger: Ledger, known: KnownPayments) -> Bool {
   proved require ledger.records.has(sale)
   claim result == is_owed(sale, ledger.records.keys(), known)

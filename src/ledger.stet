@@ -1,16 +1,22 @@
 // The records that one node holds, and the ways in which it gains more.
 import ./records { Issued, Record, outranks }
 
-// A list of records with no repeats, in the order that they arrived. The other two fields let
-// `accept` answer without a search.
+// A list of records with no repeats, in the order that they arrived. The other fields let
+// `accept` and `sales_of` answer without a search. They hold positions, which cost less than copies
+// of the records.
 pub type Ledger {
   pub readonly records: Set<Record> = Set(),
-  first_use: Map<Text, Record> = Map(),
+  first_use: Map<Text, Size> = Map(),
   highest_stamp: Int = 0,
+  positions_by_stall: Map<Text, List<Size>> = Map(),
 }
-  claim every voucher, first in @first_use { first.voucher == voucher and @records.has(first) }
+  claim every voucher, at in @first_use {
+    at < @records.size and @records.keys()[at].voucher == voucher
+  }
   claim every record in @records {
-    @first_use.get(record.voucher) is some(first) and not outranks(record, first)
+    @first_use.get(record.voucher) is some(at)
+      and at < @records.size
+      and not outranks(record, @records.keys()[at])
   }
   claim every record in @records { record.stamp <= @highest_stamp }
   claim @highest_stamp >= 0
@@ -18,6 +24,14 @@ pub type Ledger {
     @highest_stamp == 0
   } else {
     any record in @records { record.stamp == @highest_stamp }
+  }
+  // Each stall's list has the positions of exactly its records, in ascending order.
+  claim every stall, positions in @positions_by_stall {
+    positions.strictly_sorted((a, b) => a < b)
+      and every at in positions { at < @records.size and @records.keys()[at].node == stall }
+  }
+  claim every at, record in @records.keys() {
+    @positions_by_stall.get(record.node) is some(positions) and positions.has(at)
   }
   // No record is ever removed or moved, so a count is enough to name an earlier state.
   claim every method { (old @records).keys().is_prefix_of(@records.keys()) }
@@ -50,7 +64,7 @@ pub fn Ledger.accept(edit self, node: Str, issued: Issued, voucher: Str) -> Acce
   }
 
   if not issued.has(voucher) { return :unissued }
-  if @first_use.get(voucher) is some(first) { return :spent(first) }
+  if @first_use.get(voucher) is some(at) { return :spent(@records.key_at(at)) }
 
   stamp = @highest_stamp.checked_add(1) else panic("a stamp is at most the number of records")
   record = Record { voucher, node, stamp }
@@ -93,12 +107,18 @@ pub fn Ledger.first_use_of(self, record: Record) -> read Record {
     if held.voucher == record.voucher { not outranks(held, result) }
   }
 
-  @first_use[record.voucher]
+  @records.key_at(@first_use[record.voucher])
 }
 
 // Returns the records that this stall accepted, in the order of arrival.
 pub fn Ledger.sales_of(self, stall: Str) -> List<Record> {
-  @records.filter_map(record => if record.node == stall { record } else { none })
+  claim result.all_distinct(record => record)
+  claim every record: Record {
+    result.has(record) == (record.node == stall and @records.has(record))
+  }
+
+  positions = @positions_by_stall.get(stall) else return []
+  positions.map(at => @records.key_at(at))
 }
 
 // Does nothing if the record is already held.
@@ -112,7 +132,9 @@ fn Ledger.add(edit self, record: Record) {
 
   if not @records.add(record) { return }
 
+  at = @records.size - 1
+  @positions_by_stall.get_or_insert(record.node, []).push(at)
   @highest_stamp = max(@highest_stamp, record.stamp)
-  edit first = @first_use.get_or_insert(record.voucher, record)
-  if record.rank() < first.rank() { first = record }
+  edit first = @first_use.get_or_insert(record.voucher, at)
+  if record.rank() < @records.key_at(first).rank() { first = at }
 }

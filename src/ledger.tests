@@ -38,3 +38,13 @@ test "a refusal names the least stamp as a number, and then the least node name"
   _ = ledger.merge([record("v", "c", 9)])
   expect ledger.accept("a", issued, "v") == :spent(record("v", "b10", 9))
 }
+
+test "a stall's sales are found among the others', once each" {
+  var ledger = Ledger()
+  _ = ledger.merge([record("w", "b", 2), record("w", "c", 1), record("w", "b", 2)])
+  _ = ledger.accept("a", issued, "v")
+  _ = ledger.merge([record("v", "b", 1)])
+  expect ledger.sales_of("a") == [record("v", "a", 3)]
+  expect ledger.sales_of("b") == [record("w", "b", 2), record("v", "b", 1)]
+  expect ledger.sales_of("d").is_empty()
+}

@@ -1,7 +1,7 @@
 // The simulated nodes, and the answer to each event.
 part rules, promises
 
-import ./account { statement_text, total_cents, value_of }
+import ./account { statement_text, total_cents, unpaid_credits, value_of }
 import ./events { Event, Failure }
 import ./ledger { Ledger }
 import ./payments { KnownPayments, Payments, is_next_payment }
@@ -336,11 +336,7 @@ fn Network.pay(edit self, index: NodeIndex, stall: NodeIndex) -> Text {
   if @nodes[index].is_down { return "down" }
   if @treasurer != index { return "refused unauthorized" }
 
-  credits = reconcile(@nodes[index].ledger.records.keys(), @issued, @known_at(index))
-    .filter(
-      settlement => settlement.payment is none and settlement.credit.node == @nodes[stall].name
-    )
-    .map(settlement => settlement.credit)
+  credits = unpaid_credits(@nodes[index].ledger, @known_at(index), @nodes[stall].name)
   if credits.is_empty() { return "refused nothing" }
 
   @payments.add(credits)

@@ -40,6 +40,38 @@ stalls=$(seq 20000)
 flagged=$(seq 2 20000 | LC_ALL=C sort | sed 's/$/:1/' | paste -sd, -)
 [ "$(tail -n 3 out)" = "$(printf 'v 500 credit 1:1 flagged %s\nowed 1 500\ntotal 500' "$flagged")" ]
 
+# Many stalls are each paid for ten sales, and each checks its money.
+awk 'BEGIN {
+  print "treasurer office"
+  for (s = 1; s <= 20000; s++) {
+    for (i = 0; i < 10; i++) print "issue v" s "-" i " 5\naccept " s " v" s "-" i
+    print "send m" s " " s " office\ndeliver m" s
+  }
+  for (s = 1; s <= 20000; s++) print "pay office " s "\nstatement office " s
+}' | timeout 60 "$PROGRAM" office $stalls > out
+awk 'BEGIN {
+  for (s = 1; s <= 20000; s++) {
+    printf "payment %d 50 v%d-0", s, s
+    for (i = 1; i < 10; i++) printf ",v%d-%d", s, i
+    print ""
+    for (i = 0; i < 10; i++) print s ":" (i + 1) " v" s "-" i " 5 paid " s
+    print "balance 0"
+  }
+}' > expected
+tail -n +440002 out | cmp expected -
+
+# One payment covers all of a stall's sales, and is more than 32 bits can hold.
+awk 'BEGIN {
+  for (i = 1; i <= 200000; i++) print "issue v" i " 1000000\naccept a v" i
+  print "treasurer a\nstatement a a\npay a a"
+}' | timeout 60 "$PROGRAM" a > out
+{
+  seq 200000 | sed 's/.*/a:& v& 1000000 owed/'
+  printf 'balance 200000000000\npayment 1 200000000000 '
+  seq 200000 | LC_ALL=C sort | sed 's/^/v/' | paste -sd, -
+} > expected
+tail -n +400002 out | cmp expected -
+
 # A line may be any length.
 awk 'BEGIN { printf "report"; for (i = 0; i < 1000000; i++) printf "          "; print "a" }' |
   timeout 60 "$PROGRAM" a > out
