@@ -35,14 +35,25 @@ fn sale_line(sale: Record, ledger: Ledger, issued: Issued, known: KnownPayments)
   if payout is some(paid) { "{start} paid {paid.number}" } else { "{start} owed" }
 }
 
-// Returns what the node's report owes the stall, in the order of the vouchers' names (R10).
-pub fn unpaid_credits(ledger: Ledger, known: KnownPayments, stall: Str) -> List<Record> {
+// Returns what the node's report owes the stall, in the order of the vouchers' names (R10). The
+// caller knows that it's owed nothing for the ledger's first `start` records.
+pub fn unpaid_credits(
+  ledger: Ledger,
+  known: KnownPayments,
+  stall: Str,
+  start: Size,
+) -> List<Record> {
+  require start <= ledger.records.size
+  proved require every record in ledger.records.keys()[..start] {
+    record.node != stall or not is_owed(record, ledger.records.keys(), known)
+  }
+
   claim result.strictly_sorted((a, b) => a.voucher < b.voucher)
   claim every record: Record {
     result.has(record) == (record.node == stall and is_owed(record, ledger.records.keys(), known))
   }
 
-  unpaid = ledger.sales_of(stall).filter(sale => is_unpaid_credit(sale, ledger, known))
+  unpaid = ledger.sales_of(stall, start).filter(sale => is_unpaid_credit(sale, ledger, known))
   unpaid.sorted_by(credit => credit.voucher[..])
 }
 

@@ -110,15 +110,16 @@ pub fn Ledger.first_use_of(self, record: Record) -> read Record {
   @records.key_at(@first_use[record.voucher])
 }
 
-// Returns the records that this stall accepted, in the order of arrival.
-pub fn Ledger.sales_of(self, stall: Str) -> List<Record> {
+// Returns the records that this stall accepted, in the order of arrival, from position `start` on.
+pub fn Ledger.sales_of(self, stall: Str, start: Size = 0) -> List<Record> {
+  require start <= @records.size
   claim result.all_distinct(record => record)
   claim every record: Record {
-    result.has(record) == (record.node == stall and @records.has(record))
+    result.has(record) == (record.node == stall and @records.keys()[start..].has(record))
   }
 
   positions = @positions_by_stall.get(stall) else return []
-  positions.map(at => @records.key_at(at))
+  positions[positions.partition_point(at => at < start)..].map(at => @records.key_at(at))
 }
 
 // Does nothing if the record is already held.

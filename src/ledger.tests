@@ -46,5 +46,7 @@ test "a stall's sales are found among the others', once each" {
   _ = ledger.merge([record("v", "b", 1)])
   expect ledger.sales_of("a") == [record("v", "a", 3)]
   expect ledger.sales_of("b") == [record("w", "b", 2), record("v", "b", 1)]
+  expect ledger.sales_of("b", start: each(1, 3)) == [record("v", "b", 1)]
+  expect ledger.sales_of("b", start: 4).is_empty()
   expect ledger.sales_of("d").is_empty()
 }

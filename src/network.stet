@@ -43,6 +43,11 @@ pub type Network {
   // For a sender and a receiver, the largest count of any message that has been delivered. The
   // receiver still holds those records, so a delivery only has to look at the ones after them.
   delivered_counts: Map<(NodeIndex, NodeIndex), Size> = Map(),
+
+  // For a stall, how many records the treasurer held at its last `pay`. Each of the stall's was
+  // then paid or flagged, and so will never be owed. The next `pay` only has to look at the later
+  // ones.
+  settled_counts: Map<Text, Size> = Map(),
 }
   // Names and positions lead to each other, so no two nodes share a name.
   claim every name, index in @node_indexes { index < @nodes.size and @nodes[index].name == name }
@@ -108,6 +113,20 @@ pub type Network {
       and count <= @nodes[from].ledger.records.size
       and every record in @nodes[from].ledger.records.keys()[..count] {
         @nodes[to].ledger.records.has(record)
+      }
+  }
+
+  // A payment only skips records whose voucher is paid, or that another record outranks.
+  claim every stall, count in @settled_counts {
+    @treasurer is some(index)
+      and index < @nodes.size
+      and count <= @nodes[index].ledger.records.size
+      and every record in @nodes[index].ledger.records.keys()[..count] {
+        record.node != stall
+          or @payments.payouts.has(record.voucher)
+          or any other in @nodes[index].ledger.records {
+            other.voucher == record.voucher and outranks(other, record)
+          }
       }
   }
 
@@ -336,7 +355,10 @@ fn Network.pay(edit self, index: NodeIndex, stall: NodeIndex) -> Text {
   if @nodes[index].is_down { return "down" }
   if @treasurer != index { return "refused unauthorized" }
 
-  credits = unpaid_credits(@nodes[index].ledger, @known_at(index), @nodes[stall].name)
+  ledger = @nodes[index].ledger
+  name = @nodes[stall].name
+  credits = unpaid_credits(ledger, @known_at(index), name, @settled_counts.get(name) else 0)
+  @settled_counts[name] = ledger.records.size
   if credits.is_empty() { return "refused nothing" }
 
   @payments.add(credits)

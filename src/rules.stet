@@ -142,6 +142,7 @@ spec fn follows_treasurer(was: Network, now: Network, node: Str) -> Bool {
 }
 
 // R10: the treasurer pays all of the stall's unpaid credits and no others, and only it knows that.
+// Leaves out `settled_counts`, which is a cache with a claim of its own.
 spec fn follows_pay(was: Network, now: Network, node: Str, stall: Str, answer: Str) -> Bool {
   index = was.node_indexes.get(node) else return false
   if was.nodes[index].is_down { return answer == "down" and identical(now, was) }
@@ -152,13 +153,19 @@ spec fn follows_pay(was: Network, now: Network, node: Str, stall: Str, answer: S
   held = was.nodes[index].ledger.records.keys()
   known = KnownPayments { all: was.payments, count: was.nodes[index].payment_count }
   if every record in held { record.node != stall or not is_owed(record, held, known) } {
-    return answer == "refused nothing" and identical(now, was)
+    return answer == "refused nothing"
+      and identical(now, Network { ..was, settled_counts: now.settled_counts })
   }
 
   number = now.payments.count
   payer = Node { ..was.nodes[index], payment_count: number }
   identical(now.nodes, was.nodes.with_item_at(index, payer))
-    and identical(now, Network { ..was, nodes: now.nodes, payments: now.payments })
+    and identical(now, Network {
+      ..was,
+      nodes: now.nodes,
+      payments: now.payments,
+      settled_counts: now.settled_counts,
+    })
     and any credits: List<Record> {
       credits.strictly_sorted((a, b) => a.voucher < b.voucher)
         and (every record: Record {

@@ -60,6 +60,25 @@ awk 'BEGIN {
 }' > expected
 tail -n +440002 out | cmp expected -
 
+# One stall is paid after each sale. Another takes each voucher too, and keeps being refused.
+awk 'BEGIN {
+  print "treasurer office"
+  for (i = 1; i <= 200000; i++) {
+    print "issue v" i " 7\naccept a v" i "\nsend a" i " a office\ndeliver a" i "\npay office a"
+    print "accept b v" i "\nsend b" i " b office\ndeliver b" i "\npay office b"
+  }
+  print "send all office b\ndeliver all\nreport b"
+}' | timeout 60 "$PROGRAM" a b office > out
+seq 200000 | sed 's/.*/payment & 7 v&/' > expected
+grep '^payment' out | cmp expected -
+[ "$(grep -c '^refused nothing$' out)" = 200000 ]
+{
+  printf 'sent 400000 payments 200000\nmerged 200000 payments 200000\n'
+  seq 200000 | LC_ALL=C sort | sed 's/.*/v& 7 credit a:& paid & flagged b:&/'
+  printf 'paid a 1400000\ntotal 1400000\n'
+} > expected
+tail -n +1800002 out | cmp expected -
+
 # One payment covers all of a stall's sales, and is more than 32 bits can hold.
 awk 'BEGIN {
   for (i = 1; i <= 200000; i++) print "issue v" i " 1000000\naccept a v" i
