@@ -18,7 +18,7 @@ fn statement_lines(ledger: Ledger, issued: Issued, known: KnownPayments, stall: 
   proved require has_paid_records(ledger.records.keys(), known)
 
   sales = ledger.sales_of(stall).sorted_by(sale => sale.stamp)
-  balance = total_cents(sales.filter(sale => is_unpaid_credit(sale, ledger, known)), issued)
+  balance = total_cents(only_unpaid(sales, ledger, known), issued)
   sales.map(sale => sale_line(sale, ledger, issued, known)) + ["balance {balance}"]
 }
 
@@ -48,13 +48,29 @@ pub fn unpaid_credits(
     record.node != stall or not is_owed(record, ledger.records.keys(), known)
   }
 
-  claim result.strictly_sorted((a, b) => a.voucher < b.voucher)
-  claim every record: Record {
-    result.has(record) == (record.node == stall and is_owed(record, ledger.records.keys(), known))
+  claim result.size <= ledger.records.size
+  claim are_unpaid_credits(result, stall, ledger.records.keys(), known)
+
+  unpaid = only_unpaid(ledger.sales_of(stall, start), ledger, known)
+  spec held = ledger.records.keys()
+  prove every record in held { held[..start].has(record) or held[start..].has(record) }
+  prove every record in held[start..] { held.has(record) }
+  prove every record in unpaid { record.node == stall and is_owed(record, held, known) }
+  prove every record in held {
+    if record.node == stall and is_owed(record, held, known) { unpaid.has(record) }
   }
 
-  unpaid = ledger.sales_of(stall, start).filter(sale => is_unpaid_credit(sale, ledger, known))
+  prove unpaid.all_distinct(credit => credit.voucher)
   unpaid.sorted_by(credit => credit.voucher[..])
+}
+
+fn only_unpaid(sales: [Record], ledger: Ledger, known: KnownPayments) -> List<Record> {
+  proved require every sale in sales { ledger.records.has(sale) }
+  claim result == sales.filter(sale => is_owed(sale, ledger.records.keys(), known))
+  claim result.size <= sales.size
+  claim if sales.all_distinct(sale => sale) { result.all_distinct(credit => credit.voucher) }
+
+  sales.filter(sale => is_unpaid_credit(sale, ledger, known))
 }
 
 fn is_unpaid_credit(sale: Record, ledger: Ledger, known: KnownPayments) -> Bool {
@@ -74,6 +90,18 @@ pub fn total_cents(credits: [Record], issued: Issued) -> Int {
 
 pub spec fn value_of(credits: [Record], issued: Issued) -> Int {
   credits.sum(credit => issued.get(credit.voucher) else 0)
+}
+
+// These are all of the stall's unpaid credits and no others, once each, in their vouchers' order.
+pub spec fn are_unpaid_credits(
+  credits: [Record],
+  stall: Str,
+  held: [Record],
+  known: KnownPayments,
+) -> Bool {
+  credits.strictly_sorted((a, b) => a.voucher < b.voucher) and every record: Record {
+    credits.has(record) == (record.node == stall and is_owed(record, held, known))
+  }
 }
 
 // R13's three kinds of line. `is_credit` is also what decides a report's credits.

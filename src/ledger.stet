@@ -113,12 +113,14 @@ pub fn Ledger.first_use_of(self, record: Record) -> read Record {
 // Returns the records that this stall accepted, in the order of arrival, from position `start` on.
 pub fn Ledger.sales_of(self, stall: Str, start: Size = 0) -> List<Record> {
   require start <= @records.size
+  claim result.size <= @records.size
   claim result.all_distinct(record => record)
   claim every record: Record {
     result.has(record) == (record.node == stall and @records.keys()[start..].has(record))
   }
 
   positions = @positions_by_stall.get(stall) else return []
+  proof pigeonhole_in_range(positions, at => at, 0, @records.size)
   positions[positions.partition_point(at => at < start)..].map(at => @records.key_at(at))
 }
 

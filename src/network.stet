@@ -1,12 +1,12 @@
 // The simulated nodes, and the answer to each event.
 part rules, promises
 
-import ./account { statement_text, total_cents, unpaid_credits, value_of }
+import ./account { are_unpaid_credits, statement_text, total_cents, unpaid_credits, value_of }
 import ./events { Event, Failure }
 import ./ledger { Ledger }
 import ./payments { KnownPayments, Payments, is_next_payment }
-import ./reconcile { is_owed, order_is_ignored, reconcile }
-import ./records { Cents, Issued, Record, has_unique_ids, ids_differ, outranks }
+import ./reconcile { has_paid_records, order_is_ignored, reconcile }
+import ./records { Cents, Issued, Record, has_unique_ids, ids_differ, max_vouchers, outranks }
 import ./report { report_text }
 
 // A node knows the first `payment_count` of the network's payments.
@@ -116,17 +116,13 @@ pub type Network {
       }
   }
 
-  // A payment only skips records whose voucher is paid, or that another record outranks.
+  // A payment only skips records that can never be owed.
   claim every stall, count in @settled_counts {
     @treasurer is some(index)
       and index < @nodes.size
       and count <= @nodes[index].ledger.records.size
       and every record in @nodes[index].ledger.records.keys()[..count] {
-        record.node != stall
-          or @payments.payouts.has(record.voucher)
-          or any other in @nodes[index].ledger.records {
-            other.voucher == record.voucher and outranks(other, record)
-          }
+        record.node != stall or is_settled(record, @nodes[index].ledger.records, @payments)
       }
   }
 
@@ -160,6 +156,11 @@ pub type Network {
     @nodes.size == (old @nodes).size
       and every index, was in old @nodes { @nodes[index].payment_count >= was.payment_count }
   }
+
+spec fn is_settled(record: Record, held: Set<Record>, payments: Payments) -> Bool {
+  payments.payouts.has(record.voucher)
+    or any other in held { other.voucher == record.voucher and outranks(other, record) }
+}
 
 pub fn Network.new(node_names: [Text]) -> Network {
   claim fails == not node_names.all_distinct(name => name)
@@ -239,6 +240,8 @@ fn Network.find_node(self, name: Str) -> NodeIndex {
 fn Network.known_at(self, index: NodeIndex) -> KnownPayments {
   require index < @nodes.size
 
+  claim has_paid_records(@nodes[index].ledger.records.keys(), result)
+
   KnownPayments { all: @payments, count: @nodes[index].payment_count }
 }
 
@@ -303,6 +306,12 @@ fn Network.deliver(edit self, name: Str) -> Text {
   }
 
   prove every record in incoming { message.records.has(record) }
+
+  // The receiver already holds any of its own records that come back to it.
+  prove every record in incoming {
+    record.node != @nodes[message.to].name or @nodes[message.to].ledger.records.has(record)
+  }
+
   delivered = max(delivered, message.count)
 
   edit receiver = @nodes[message.to]
@@ -355,15 +364,65 @@ fn Network.pay(edit self, index: NodeIndex, stall: NodeIndex) -> Text {
   if @nodes[index].is_down { return "down" }
   if @treasurer != index { return "refused unauthorized" }
 
-  ledger = @nodes[index].ledger
   name = @nodes[stall].name
-  credits = unpaid_credits(ledger, @known_at(index), name, @settled_counts.get(name) else 0)
-  @settled_counts[name] = ledger.records.size
-  if credits.is_empty() { return "refused nothing" }
+  credits = @owed_to(index, name)
+  if credits.is_empty() {
+    @mark_settled(index, name)
+    return "refused nothing"
+  }
+
+  @store_payment(index, credits)
+  @mark_settled(index, name)
+  "payment {@payments.count} {total_cents(credits, @issued)} {voucher_list(credits)}"
+}
+
+fn Network.owed_to(self, treasurer: NodeIndex, stall: Str) -> List<Record> {
+  require treasurer < @nodes.size
+  proved require @treasurer == treasurer
+  spec held = @nodes[treasurer].ledger.records
+  claim result.size <= max_vouchers
+  claim are_unpaid_credits(result, stall, held.keys(), @known_at(treasurer))
+  claim every credit in result {
+    held.has(credit) and @issued.has(credit.voucher) and not @payments.payouts.has(credit.voucher)
+  }
+
+  // Once these are paid, the stall can never be owed for any of the records that are held now.
+  claim every record in held {
+    record.node != stall or result.has(record) or is_settled(record, held, @payments)
+  }
+
+  start = @settled_counts.get(stall) else 0
+  unpaid_credits(@nodes[treasurer].ledger, @known_at(treasurer), stall, start)
+}
+
+fn Network.store_payment(edit self, treasurer: NodeIndex, credits: [Record]) {
+  require treasurer < @nodes.size
+  proved require @treasurer == treasurer, credits.all_distinct(credit => credit.voucher)
+  proved require every credit in credits {
+    @nodes[treasurer].ledger.records.has(credit) and not @payments.payouts.has(credit.voucher)
+  }
+
+  claim is_next_payment(old @payments, @payments, credits)
+  claim identical(self, Network { ..old self, nodes: @nodes, payments: @payments })
+  claim identical(@nodes, (old @nodes).with_item_at(treasurer, Node {
+    ..(old @nodes)[treasurer],
+    payment_count: @payments.count,
+  }))
 
   @payments.add(credits)
-  @nodes[index].payment_count = @payments.count
-  "payment {@payments.count} {total_cents(credits, @issued)} {voucher_list(credits)}"
+  @nodes[treasurer].payment_count = @payments.count
+}
+
+fn Network.mark_settled(edit self, treasurer: NodeIndex, stall: Str) {
+  require treasurer < @nodes.size
+  proved require @treasurer == treasurer
+  proved require every record in @nodes[treasurer].ledger.records {
+    record.node != stall or is_settled(record, @nodes[treasurer].ledger.records, @payments)
+  }
+
+  claim identical(self, Network { ..old self, settled_counts: @settled_counts })
+
+  @settled_counts[stall] = @nodes[treasurer].ledger.records.size
 }
 
 fn voucher_list(credits: [Record]) -> Text { credits.map(credit => credit.voucher).join(",") }

@@ -142,7 +142,6 @@ spec fn follows_treasurer(was: Network, now: Network, node: Str) -> Bool {
 }
 
 // R10: the treasurer pays all of the stall's unpaid credits and no others, and only it knows that.
-// Leaves out `settled_counts`, which is a cache with a claim of its own.
 spec fn follows_pay(was: Network, now: Network, node: Str, stall: Str, answer: Str) -> Bool {
   index = was.node_indexes.get(node) else return false
   if was.nodes[index].is_down { return answer == "down" and identical(now, was) }
@@ -152,28 +151,24 @@ spec fn follows_pay(was: Network, now: Network, node: Str, stall: Str, answer: S
 
   held = was.nodes[index].ledger.records.keys()
   known = KnownPayments { all: was.payments, count: was.nodes[index].payment_count }
-  if every record in held { record.node != stall or not is_owed(record, held, known) } {
-    return answer == "refused nothing"
-      and identical(now, Network { ..was, settled_counts: now.settled_counts })
+  any credits: List<Record> {
+    are_unpaid_credits(credits, stall, held, known) and pays(was, now, index, credits, answer)
+  }
+}
+
+// Leaves out `settled_counts`, which is a cache with a claim of its own.
+spec fn pays(was: Network, now: Network, payer: NodeIndex, credits: [Record], answer: Str) -> Bool {
+  unchanged = Network { ..was, settled_counts: now.settled_counts }
+  if credits.is_empty() {
+    return answer == "refused nothing" and identical(now, unchanged)
   }
 
   number = now.payments.count
-  payer = Node { ..was.nodes[index], payment_count: number }
-  identical(now.nodes, was.nodes.with_item_at(index, payer))
-    and identical(now, Network {
-      ..was,
-      nodes: now.nodes,
-      payments: now.payments,
-      settled_counts: now.settled_counts,
-    })
-    and any credits: List<Record> {
-      credits.strictly_sorted((a, b) => a.voucher < b.voucher)
-        and (every record: Record {
-          credits.has(record) == (record.node == stall and is_owed(record, held, known))
-        })
-        and is_next_payment(was.payments, now.payments, credits)
-        and answer == "payment {number} {value_of(credits, was.issued)} {voucher_list(credits)}"
-    }
+  node = Node { ..was.nodes[payer], payment_count: number }
+  answer == "payment {number} {value_of(credits, was.issued)} {voucher_list(credits)}"
+    and is_next_payment(was.payments, now.payments, credits)
+    and identical(now.nodes, was.nodes.with_item_at(payer, node))
+    and identical(now, Network { ..unchanged, nodes: now.nodes, payments: now.payments })
 }
 
 // R7 and R13: a node that is up answers from its own records and payments. What's in the statement
