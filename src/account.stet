@@ -2,8 +2,9 @@
 // own records, and not at the whole report.
 import ./ledger { Ledger }
 import ./payments { KnownPayments }
-import ./reconcile { has_paid_records, is_credit, is_owed }
+import ./reconcile { Settlement, has_paid_records, is_credit, is_owed, reconcile }
 import ./records { Issued, Record, max_vouchers }
+import ./report { credits_of }
 
 // Returns the statement's lines, with no LF after the last (R13).
 pub fn statement_text(ledger: Ledger, issued: Issued, known: KnownPayments, stall: Str) -> Text {
@@ -17,9 +18,23 @@ fn statement_lines(ledger: Ledger, issued: Issued, known: KnownPayments, stall: 
   proved require every record in ledger.records { issued.has(record.voucher) }
   proved require has_paid_records(ledger.records.keys(), known)
 
-  sales = ledger.sales_of(stall).sorted_by(sale => sale.stamp)
-  balance = total_cents(only_unpaid(sales, ledger, known), issued)
-  sales.map(sale => sale_line(sale, ledger, issued, known)) + ["balance {balance}"]
+  claim is_statement(result, stall, ledger.records.keys(), issued, known)
+
+  sales = sales_by_stamp(ledger, stall)
+  unpaid = unpaid_credits(ledger, known, stall, start: 0)
+  lines = sales.map(sale => sale_line(sale, ledger, issued, known))
+    + ["balance {total_cents(unpaid, issued)}"]
+  prove every at, sale in sales {
+    is_sale_line(lines[at], sale, ledger.records.keys(), issued, known)
+  }
+
+  lines
+}
+
+fn sales_by_stamp(ledger: Ledger, stall: Str) -> List<Record> {
+  claim are_sales(result, stall, ledger.records.keys())
+
+  ledger.sales_of(stall).sorted_by(sale => sale.stamp)
 }
 
 fn sale_line(sale: Record, ledger: Ledger, issued: Issued, known: KnownPayments) -> Text {
@@ -104,6 +119,35 @@ pub spec fn are_unpaid_credits(
   }
 }
 
+// R13: there's a line for each of the stall's records, and then the sum of its unpaid credits.
+spec fn is_statement(
+  lines: [Text],
+  stall: Str,
+  held: [Record],
+  issued: Issued,
+  known: KnownPayments,
+) -> Bool {
+  balance = lines.last() else return false
+  (any sales: List<Record> {
+    are_sales(sales, stall, held)
+      and lines.size == sales.size + 1
+      and every at, sale in sales { is_sale_line(lines[at], sale, held, issued, known) }
+  })
+    and any unpaid: List<Record> {
+      are_unpaid_credits(unpaid, stall, held, known)
+        and balance == "balance {value_of(unpaid, issued)}"
+    }
+}
+
+// These are all of the stall's records and no others, once each, in stamp order.
+spec fn are_sales(sales: [Record], stall: Str, held: [Record]) -> Bool {
+  sales.sorted((a, b) => a.stamp < b.stamp)
+    and sales.all_distinct(sale => sale)
+    and every record: Record {
+      sales.has(record) == (record.node == stall and held.has(record))
+    }
+}
+
 // R13's three kinds of line. `is_credit` is also what decides a report's credits.
 spec fn is_sale_line(
   line: Str,
@@ -127,4 +171,47 @@ spec fn is_sale_line(
   }
 
   line == "{sale.node}:{sale.stamp} {sale.voucher} {cents} owed"
+}
+
+// A payment and a statement's balance are both made of these credits. They are exactly the ones
+// that the report has as unpaid, and they add up to the amount on its `owed` line for the stall.
+pub proof fn agrees_with_report(
+  credits: [Record],
+  stall: Str,
+  held: List<Record>,
+  issued: Issued,
+  known: KnownPayments,
+) {
+  require every record in held { issued.has(record.voucher) }
+  require has_paid_records(held, known), are_unpaid_credits(credits, stall, held, known)
+  claim if reconcile(held, issued, known) returns settlements {
+    credits == reported_unpaid(stall, settlements)
+      and value_of(credits, issued) == credits_of(stall, settlements, :owed)
+  }
+
+  if reconcile(held, issued, known) returns settlements {
+    owed = settlements.filter(
+      settlement => settlement.credit.node == stall and settlement.payment is none
+    )
+    reported = reported_unpaid(stall, settlements)
+    prove every credit in reported { credits.has(credit) }
+    prove every credit in credits { reported.has(credit) } by {
+      prove is_owed(credit, held, known)
+      prove every settlement in settlements {
+        if settlement.credit.voucher == credit.voucher {
+          settlement.credit == credit and settlement.payment is none and owed.has(settlement)
+        }
+      }
+    }
+
+    prove reported.strictly_sorted((a, b) => a.voucher < b.voucher)
+    same_members_sorted(credits, reported, (a, b) => a.voucher < b.voucher)
+    prove value_of(reported, issued) == owed.sum(settlement => settlement.cents)
+  }
+}
+
+spec fn reported_unpaid(stall: Str, settlements: [Settlement]) -> List<Record> {
+  settlements
+    .filter(settlement => settlement.credit.node == stall and settlement.payment is none)
+    .map(settlement => settlement.credit)
 }

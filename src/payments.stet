@@ -48,3 +48,20 @@ pub fn KnownPayments.payout(self, voucher: Str) -> read Payout? {
   payout = try @all.payouts.get(voucher)
   if payout.number <= @count { payout } else { none }
 }
+
+// P6: two payments never share a voucher, whatever happens between them. No event removes or
+// changes a payout, so `later` still has those of `after_first`.
+pub proof fn no_voucher_is_paid_twice(
+  start: Payments,
+  first: [Record],
+  after_first: Payments,
+  later: Payments,
+  second: [Record],
+  end: Payments,
+) {
+  require is_next_payment(start, after_first, first), is_next_payment(later, end, second)
+  require every voucher, payout in after_first.payouts { later.payouts.get(voucher) == payout }
+  claim every a in first {
+    every b in second { a.voucher != b.voucher }
+  }
+}

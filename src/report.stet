@@ -3,7 +3,7 @@ import ./reconcile { Settlement }
 import ./records { max_vouchers }
 
 // Whether a credit has been paid. A case's name is the word that's printed.
-type Status = owed | paid
+pub type Status = owed | paid
 
 // Returns the report's lines, with no LF after the last.
 pub fn report_text(settlements: [Settlement]) -> Text {
@@ -121,7 +121,7 @@ spec fn all_credits(settlements: [Settlement], status: Status) -> Int {
   settlements.sum(settlement => if has_status(settlement, status) { settlement.cents } else { 0 })
 }
 
-spec fn credits_of(node: Str, settlements: [Settlement], status: Status) -> Int {
+pub spec fn credits_of(node: Str, settlements: [Settlement], status: Status) -> Int {
   settlements.sum(settlement => {
     if settlement.credit.node == node and has_status(settlement, status) {
       settlement.cents
