@@ -3,7 +3,7 @@
 import ./ledger { Ledger }
 import ./payments { KnownPayments }
 import ./reconcile { Settlement, has_paid_records, is_credit, is_owed, reconcile }
-import ./records { Issued, Record, max_vouchers }
+import ./records { Issued, Record, has_unique_ids, max_vouchers }
 import ./report { credits_of }
 
 // Returns the statement's lines, with no LF after the last (R13).
@@ -214,4 +214,85 @@ spec fn reported_unpaid(stall: Str, settlements: [Settlement]) -> List<Record> {
   settlements
     .filter(settlement => settlement.credit.node == stall and settlement.payment is none)
     .map(settlement => settlement.credit)
+}
+
+// The claims on a statement leave nothing open, unless two records share an ID.
+pub proof fn statement_ignores_order(
+  a: Ledger,
+  b: Ledger,
+  issued_a: Issued,
+  issued_b: Issued,
+  known_a: KnownPayments,
+  known_b: KnownPayments,
+  stall: Str,
+) {
+  require a.records == b.records, has_unique_ids(a.records.keys())
+  require every record in a.records {
+    issued_a.has(record.voucher) and issued_a.get(record.voucher) == issued_b.get(record.voucher)
+  }
+
+  require every record in b.records { issued_b.has(record.voucher) }
+  require has_paid_records(a.records.keys(), known_a), has_paid_records(b.records.keys(), known_b)
+  require every voucher: Text { known_a.payout(voucher) == known_b.payout(voucher) }
+  claim if statement_lines(a, issued_a, known_a, stall) returns left
+      and statement_lines(b, issued_b, known_b, stall) returns right {
+    left == right
+  }
+
+  if statement_lines(a, issued_a, known_a, stall) returns left
+      and statement_lines(b, issued_b, known_b, stall) returns right {
+    ours = a.records.keys()
+    theirs = b.records.keys()
+    prove every record: Record { ours.has(record) == theirs.has(record) }
+    prove every record: Record {
+      is_credit(record, ours, known_a) == is_credit(record, theirs, known_b)
+    }
+
+    // Both list the same sales in the same order, and each sale has only one possible line.
+    prove every x: List<Record> {
+      every y: List<Record> {
+        if are_sales(x, stall, ours) and are_sales(y, stall, theirs) { x == y }
+      }
+    } by {
+      prove every sale in x { ours.has(sale) and sale.node == stall and y.has(sale) }
+      prove every sale in y { ours.has(sale) and sale.node == stall and x.has(sale) }
+      prove x.strictly_sorted((one, other) => one.stamp < other.stamp)
+      prove y.strictly_sorted((one, other) => one.stamp < other.stamp)
+      same_members_sorted(x, y, (one, other) => one.stamp < other.stamp)
+    }
+
+    prove every sale in ours {
+      every x: Text {
+        every y: Text {
+          if is_sale_line(x, sale, ours, issued_a, known_a)
+              and is_sale_line(y, sale, theirs, issued_b, known_b) {
+            x == y
+          }
+        }
+      }
+    }
+
+    // Both add up the same credits.
+    prove every x: List<Record> {
+      every y: List<Record> {
+        if are_unpaid_credits(x, stall, ours, known_a)
+            and are_unpaid_credits(y, stall, theirs, known_b) {
+          value_of(x, issued_a) == value_of(y, issued_b)
+        }
+      }
+    } by {
+      prove every credit in x { ours.has(credit) and y.has(credit) }
+      prove every credit in y { x.has(credit) }
+      same_members_sorted(x, y, (one, other) => one.voucher < other.voucher)
+      sum_same(
+        x,
+        credit => issued_a.get(credit.voucher) else 0,
+        credit => issued_b.get(credit.voucher) else 0,
+      )
+    }
+
+    prove left.size == right.size
+    prove left[left.size - 1] == right[left.size - 1]
+    prove every at in 0..left.size - 1 { left[at] == right[at] }
+  }
 }

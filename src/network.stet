@@ -1,7 +1,10 @@
 // The simulated nodes, and the answer to each event.
 part rules, promises
 
-import ./account { are_unpaid_credits, statement_text, total_cents, unpaid_credits, value_of }
+import ./account {
+  are_unpaid_credits, statement_ignores_order, statement_text, total_cents, unpaid_credits,
+  value_of,
+}
 import ./events { Event, Failure }
 import ./ledger { Ledger }
 import ./payments { KnownPayments, Payments, is_next_payment }

@@ -12,10 +12,16 @@ pub proof fn ids_are_unique(network: Network, a: Record, b: Record) {
   ids_differ(a, b)
 }
 
-// P4: two nodes that are up and have the same records and payments report identically, in whatever
-// order those came. `a` and `b` may be one network, at the same time or not, or two runs with the
-// same amounts.
-pub proof fn same_records_report_alike(a: Network, one: NodeIndex, b: Network, other: NodeIndex) {
+// P4: two nodes that are up and have the same records and payments print the same report and
+// statements, in whatever order those came. `a` and `b` may be one network, at the same time or
+// not, or two runs with the same amounts.
+pub proof fn same_records_report_alike(
+  a: Network,
+  one: NodeIndex,
+  b: Network,
+  other: NodeIndex,
+  stall: Str,
+) {
   require one < a.nodes.size, not a.nodes[one].is_down
   require other < b.nodes.size, not b.nodes[other].is_down
   require a.nodes[one].ledger.records == b.nodes[other].ledger.records
@@ -25,6 +31,10 @@ pub proof fn same_records_report_alike(a: Network, one: NodeIndex, b: Network, o
   }
 
   claim if a.report(one) returns first and b.report(other) returns second { first == second }
+  claim if statement_text(a.nodes[one].ledger, a.issued, a.known_at(one), stall) returns first
+      and statement_text(b.nodes[other].ledger, b.issued, b.known_at(other), stall) returns second {
+    first == second
+  }
 
   ours = a.nodes[one].ledger.records
   theirs = b.nodes[other].ledger.records
@@ -51,6 +61,15 @@ pub proof fn same_records_report_alike(a: Network, one: NodeIndex, b: Network, o
     b.issued,
     a.known_at(one),
     b.known_at(other),
+  )
+  statement_ignores_order(
+    a.nodes[one].ledger,
+    b.nodes[other].ledger,
+    a.issued,
+    b.issued,
+    a.known_at(one),
+    b.known_at(other),
+    stall,
   )
 }
 
