@@ -69,15 +69,6 @@ pub fn unpaid_credits(
   claim are_unpaid_credits(result, stall, ledger.records.keys(), known)
 
   unpaid = only_unpaid(ledger.sales_of(stall, start), ledger, known)
-  spec held = ledger.records.keys()
-  prove every record in held { held[..start].has(record) or held[start..].has(record) }
-  prove every record in held[start..] { held.has(record) }
-  prove every record in unpaid { record.node == stall and is_owed(record, held, known) }
-  prove every record in held {
-    if record.node == stall and is_owed(record, held, known) { unpaid.has(record) }
-  }
-
-  prove unpaid.all_distinct(credit => credit.voucher)
   unpaid.sorted_by(credit => credit.voucher[..])
 }
 

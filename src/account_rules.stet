@@ -105,7 +105,6 @@ pub proof fn agrees_with_report(
 
     prove reported.strictly_sorted((a, b) => a.voucher < b.voucher)
     same_members_sorted(credits, reported, (a, b) => a.voucher < b.voucher)
-    prove value_of(reported, issued) == owed.sum(settlement => settlement.cents)
   }
 }
 
@@ -155,20 +154,7 @@ pub proof fn statement_ignores_order(
     } by {
       prove every sale in x { ours.has(sale) and sale.node == stall and y.has(sale) }
       prove every sale in y { ours.has(sale) and sale.node == stall and x.has(sale) }
-      prove x.strictly_sorted((one, other) => one.stamp < other.stamp)
-      prove y.strictly_sorted((one, other) => one.stamp < other.stamp)
       same_members_sorted(x, y, (one, other) => one.stamp < other.stamp)
-    }
-
-    prove every sale in ours {
-      every x: Text {
-        every y: Text {
-          if is_sale_line(x, sale, ours, issued_a, known_a)
-              and is_sale_line(y, sale, theirs, issued_b, known_b) {
-            x == y
-          }
-        }
-      }
     }
 
     // Both add up the same credits.
@@ -190,7 +176,6 @@ pub proof fn statement_ignores_order(
       )
     }
 
-    prove left.size == right.size
     prove left[left.size - 1] == right[left.size - 1]
     prove every at in 0..left.size - 1 { left[at] == right[at] }
   }

@@ -89,6 +89,15 @@ pub fn Ledger.merge(edit self, incoming: [Record]) -> Int {
   size_before = @records.size
   for record in incoming { @add(record) }
 
+  // A Set has no repeats, so the first claim follows from the second.
+  prove every record: Record {
+    @records.keys().count_of(record) == if @records.has(record) { 1 } else { 0 }
+  }
+
+  prove every record: Record {
+    @records.has(record) == ((old @records).has(record) or incoming.has(record))
+  }
+
   @records.size - size_before
 }
 

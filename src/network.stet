@@ -308,8 +308,6 @@ fn Network.deliver(edit self, name: Str) -> Text {
     @nodes[message.to].ledger.records.has(record) or incoming.has(record)
   }
 
-  prove every record in incoming { message.records.has(record) }
-
   // The receiver already holds any of its own records that come back to it.
   prove every record in incoming {
     record.node != @nodes[message.to].name or @nodes[message.to].ledger.records.has(record)

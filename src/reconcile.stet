@@ -124,12 +124,10 @@ pub proof fn order_is_ignored(
     voucher = left[at].credit.voucher
     prove right[at].credit.voucher == voucher
     permutation_filter(a, b, record => record.voucher == voucher)
-    prove left[at].credit == right[at].credit
     ours = left[at].flagged
     theirs = right[at].flagged
     prove is_permutation(ours, theirs)
     prove every record in ours { a.has(record) and record.voucher == voucher }
-    prove every record in theirs { a.has(record) and record.voucher == voucher }
     one_rank_order(ours, theirs)
   }
 }
