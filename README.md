@@ -1,6 +1,6 @@
 # Offline voucher redemption sync
 
-Simulates market stalls that accept single-use vouchers while offline, and upload their records over a network that loses, delays and repeats messages. Any node can report which stall is reimbursed for each voucher, and which uses were double spending. SPEC.md has the events and rules, and NOTES.md has what it leaves open.
+Simulates market stalls that accept single-use vouchers while offline, and upload their records over a network that loses, delays and repeats messages. Any node can report which stall is reimbursed for each voucher, and which uses were double spending. One node, the treasurer, pays the stalls, and never pays for a voucher twice. SPEC.md has the events and rules, and NOTES.md has what it leaves open.
 
 ## Running it
 Build it with `stet build`. Name the nodes as arguments, and give it one event on each line:
@@ -22,26 +22,49 @@ It answers each event, and the last answer is:
     owed a 500
     total 500
 
+To pay the stall and let it check its money, go on with these events:
+
+    treasurer office
+    pay office a
+    send m3 office a
+    deliver m3
+    statement a a
+
+Their answers are:
+
+    ok
+    payment 1 500 v
+    sent 2 payments 1
+    merged 1 payments 1
+    a:1 v 500 paid 1
+    balance 0
+
 ## What's proved
-These hold for every call that returns. The proofs of the answers start from a line's fields, and stop at the answer's text, or at a report's list of lines.
+These hold for every call that returns. The proofs of the answers start from a line's fields, and stop at the answer's text, or at a report's or a statement's list of lines.
 
 **The three functions**
 - **Accept (P1, `Ledger.accept` in src/ledger.stet).** A voucher is accepted exactly when it's issued and no held record names it. That adds one record, stamped one above the highest held. A refusal changes nothing, and one for a spent voucher names its first record in rank.
 - **Merge (P2, `Ledger.merge`).** The result has every record in either list exactly once, and no other, and the count is the number added. The first list is the node's ledger, which can't hold repeats. The second may be any list.
-- **Reconcile (P3, src/reconcile.stet).** Each recorded voucher has exactly one credit, for its issued amount, and that's its first record in rank. Exactly its other records are flagged. Vouchers come in name order, and flags in rank order.
+- **Reconcile (P3, src/reconcile.stet).** Each recorded voucher has exactly one credit, for its issued amount, and that's its paid record if the node knows of one, and otherwise its first in rank. A paid credit has its payment's number. Exactly the voucher's other records are flagged. Vouchers come in name order, and flags in rank order.
 
 **After any sequence of events** (the claims on `Network` in src/network.stet, and src/promises.stet)
-- Nodes that are up and hold the same records report identically, in whatever order the records came (P4).
+- Nodes that are up and have the same records and payments print the same reports and statements, in whatever order those came (P4).
 - No held record is removed, and no two different records share an ID (P5).
+- No voucher is in two payments, or twice in one (P6, src/payments.stet).
+- No payment ever changes, and no node forgets one. A node holds the records of every payment that it knows, so by P3 those credits never move there (P7).
+- The treasurer is never replaced, and knows every payment.
 - Every held record's voucher was issued, and no voucher's amount or message ever changes.
 
 **Each event** (`Network.apply`, whose rules are in src/rules.stet)
-- Every event but `report` gives the answer and makes the change that R1 to R7 say, and leaves all other records, amounts, messages, links and crashes alone. So after `merged`, the receiver holds what it held before and every record that the sender had at `send`, and no other.
-- An event that fails, or answers `down` or `blocked`, changes nothing.
+- Every event but `report` and `statement` gives the answer and makes the change that R1 to R7 and R9 to R11 say, and leaves all other records, payments, amounts, messages, links and crashes alone. So after `merged`, the receiver holds what it held before and every record and payment that the sender had at `send`, and no other.
+- Only a treasurer that is up can pay. The payment has the next number, covers exactly the credits that its report has as the stall's and unpaid, and is for their sum. It's refused just if there are none. Writing out its list of vouchers is only tested.
+- An event that fails, or answers `down` or `blocked`, changes nothing. A refused `pay` changes at most a cache, which is proved never to hide a credit.
 - An event fails as `unknown` or `duplicate` exactly when the spec says so. `unknown` wins, and both win over `down`.
-- `report` changes nothing. It answers `down` on a node that is down, and otherwise reconciles that node's records.
+- `report` and `statement` change nothing. They answer `down` on a node that is down, and otherwise use that node's records and payments.
 
-**A report's lines** (src/report.stet). There's one for each voucher, whose contents are only tested, then an `owed` line for exactly the credited nodes, in name order, and then the total. Each node is owed the sum of its own credits, which is never 0, and what's owed adds up to the total.
+**A report's lines** (src/report.stet). There's one for each voucher, whose contents are only tested, then an `owed` line for exactly the nodes with unpaid credits, a `paid` line for exactly those with paid credits, each in name order, and then the total. Each amount is the sum of that node's own such credits, which is never 0, and the amounts add up to the total (P8).
+
+**A statement's lines** (src/account.stet, whose rules are in src/account_rules.stet). There's one for each of the stall's records that the node holds, in stamp order. Each says `paid`, `owed` or `flagged for` by the rule that reconcile is proved to follow, with the right amount, number and ID. The balance is what the node's report owes the stall.
 
 **Input** (src/events.stet). A line's fields are read as an event exactly when they spell it, with valid names and a valid amount. Otherwise they are `missing` if there are too few for a known event, and else `malformed`. The arguments are accepted exactly when they're one or more distinct, valid names, and each node starts up, empty and connected.
 
@@ -53,10 +76,11 @@ These hold for every call that returns. The proofs of the answers start from a l
 Random runs are compared with a plain model of the spec, in src/model.tests. They have late, lost and repeated messages, splits, crashes, damaged lines and undeclared nodes. Those runs and listed examples are all that checks:
 - Cutting the input into lines and fields, and skipping blank lines.
 - That each line is parsed and then applied once, in order, so that `missing` and `malformed` win over the other failures. Every combination of up to four fields from a small set is tried too. The same order for the arguments has only listed examples.
-- That a voucher's line in a report shows the amount, credit and flags that reconcile gave, and that the printed report has all its lines.
+- That a voucher's line in a report shows the amount, credit, payment and flags that reconcile gave, and that a printed report or statement has all its lines.
+- That a `payment` answer lists all the vouchers that the payment covered, in order.
 - Printing the answers, a failure's word and line number, and which exit code goes with it.
 
-For size, test/large.sh runs 1.2 million events, an upload of 200,000 records, and 20,000 stalls that all take one voucher.
+For size, test/large.sh runs 1.8 million events, an upload of 200,000 records, 200,000 payments, one payment for 200,000 vouchers, and 20,000 stalls that all take one voucher, or that are each paid and ask for a statement.
 
 ## What's checked at run time
-Stamps and the line number fit in 64 bits. Breaking either would take 2^63 lines of input. Running out of memory isn't ruled out.
+Stamps and the line number fit in 64 bits. Breaking either would take 2^63 lines of input. Reconcile also checks that it finds a voucher's paid record, though its callers are proved to pass it. Running out of memory isn't ruled out.
