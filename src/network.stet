@@ -12,8 +12,14 @@ import ./reconcile { has_paid_records, order_is_ignored, reconcile }
 import ./records { Cents, Issued, Record, has_unique_ids, ids_differ, max_vouchers, outranks }
 import ./report { report_text }
 
-// A node knows the first `payment_count` of the network's payments.
-type Node { name: Text, ledger: Ledger = Ledger(), payment_count: Size = 0, is_down: Bool = false }
+type Node {
+  name: Text,
+  ledger: Ledger = Ledger(),
+
+  // Which of the network's payments it knows, in the order that it learned of them.
+  payment_numbers: Set<Int> = Set(),
+  is_down: Bool = false,
+}
 
 // A node's position among the arguments.
 type NodeIndex = Size
@@ -23,16 +29,20 @@ type Link = (NodeIndex, NodeIndex)
 
 fn link_between(one: NodeIndex, other: NodeIndex) -> Link { (min(one, other), max(one, other)) }
 
-// Stands for the sender's first `count` records. A ledger only grows at its end, so those never
-// change, and needn't be copied. `records` is the copy that R4 speaks of, which only proofs keep.
-// The message also carries the network's first `payment_count` payments.
+// Stands for the sender's first `count` records and first `payment_count` payments. Both only grow
+// at their end, so those never change, and needn't be copied. `records` and `payment_numbers` are
+// the copies that R4 and R11 speak of, which only proofs keep.
 type Message {
   from: NodeIndex,
   to: NodeIndex,
   count: Size,
   payment_count: Size,
   records: ProofOnly<List<Record>>,
+  payment_numbers: ProofOnly<List<Int>>,
 }
+
+// How many of a sender's first records and payments a receiver is known to have.
+type Delivered { count: Size = 0, payment_count: Size = 0 }
 
 pub type Network {
   nodes: List<Node> = [],
@@ -43,9 +53,9 @@ pub type Network {
   treasurer: NodeIndex? = none,
   payments: Payments = Payments(),
 
-  // For a sender and a receiver, the largest count of any message that has been delivered. The
-  // receiver still holds those records, so a delivery only has to look at the ones after them.
-  delivered_counts: Map<(NodeIndex, NodeIndex), Size> = Map(),
+  // For a sender and a receiver, the largest counts of any message that has been delivered. The
+  // receiver still has all of that, so a delivery only has to look at what comes after it.
+  delivered_counts: Map<(NodeIndex, NodeIndex), Delivered> = Map(),
 
   // For a stall, how many records the treasurer held at its last `pay`. Each of the stall's was
   // then paid or flagged, and so will never be owed. The next `pay` only has to look at the later
@@ -82,40 +92,58 @@ pub type Network {
 
   // A node only knows payments that were made, and it holds the records that they covered.
   claim every node in @nodes {
-    node.payment_count <= @payments.count and every _, payout in @payments.payouts {
-      payout.number > node.payment_count or node.ledger.records.has(payout.credit)
+    every number in node.payment_numbers { 1 <= number <= @payments.count }
+  }
+  claim every node in @nodes {
+    every _, payout in @payments.payouts {
+      not node.payment_numbers.has(payout.number) or node.ledger.records.has(payout.credit)
     }
   }
 
   // The treasurer knows every payment, so it can tell whether any voucher has been paid.
   claim if @treasurer is some(index) {
-    index < @nodes.size and @nodes[index].payment_count == @payments.count
+    index < @nodes.size
+      and every number in 1..=@payments.count { @nodes[index].payment_numbers.has(number) }
   } else {
     @payments.count == 0
   }
 
-  // A message's count stands for exactly the records that it was sent with.
+  // A message's counts stand for exactly the records and payments that it was sent with.
   claim every _, message in @messages {
     message.from < @nodes.size
       and message.to < @nodes.size
       and message.count <= @nodes[message.from].ledger.records.size
       and message.records == @nodes[message.from].ledger.records.keys()[..message.count]
   }
+  claim every _, message in @messages {
+    message.from < @nodes.size
+      and message.payment_count <= @nodes[message.from].payment_numbers.size
+      and message.payment_numbers
+        == @nodes[message.from].payment_numbers.keys()[..message.payment_count]
+  }
 
   // A payment travels with the records that it covered.
   claim every _, message in @messages {
-    message.payment_count <= @payments.count and every _, payout in @payments.payouts {
-      payout.number > message.payment_count or message.records.has(payout.credit)
+    every _, payout in @payments.payouts {
+      not message.payment_numbers.has(payout.number) or message.records.has(payout.credit)
     }
   }
 
-  // A delivery only skips records that the receiver holds.
-  claim every (from, to), count in @delivered_counts {
+  // A delivery only skips records that the receiver holds, and payments that it knows.
+  claim every (from, to), delivered in @delivered_counts {
     from < @nodes.size
       and to < @nodes.size
-      and count <= @nodes[from].ledger.records.size
-      and every record in @nodes[from].ledger.records.keys()[..count] {
+      and delivered.count <= @nodes[from].ledger.records.size
+      and every record in @nodes[from].ledger.records.keys()[..delivered.count] {
         @nodes[to].ledger.records.has(record)
+      }
+  }
+  claim every (from, to), delivered in @delivered_counts {
+    from < @nodes.size
+      and to < @nodes.size
+      and delivered.payment_count <= @nodes[from].payment_numbers.size
+      and every number in @nodes[from].payment_numbers.keys()[..delivered.payment_count] {
+        @nodes[to].payment_numbers.has(number)
       }
   }
 
@@ -156,8 +184,9 @@ pub type Network {
       }
   }
   claim every method {
-    @nodes.size == (old @nodes).size
-      and every index, was in old @nodes { @nodes[index].payment_count >= was.payment_count }
+    @nodes.size == (old @nodes).size and every index, was in old @nodes {
+      was.payment_numbers.keys().is_prefix_of(@nodes[index].payment_numbers.keys())
+    }
   }
 
 spec fn is_settled(record: Record, held: Set<Record>, payments: Payments) -> Bool {
@@ -245,7 +274,7 @@ fn Network.known_at(self, index: NodeIndex) -> KnownPayments {
 
   claim has_paid_records(@nodes[index].ledger.records.keys(), result)
 
-  KnownPayments { all: @payments, count: @nodes[index].payment_count }
+  KnownPayments { all: @payments, numbers: @nodes[index].payment_numbers }
 }
 
 fn Network.issue(edit self, voucher: Str, cents: Cents) -> Text {
@@ -276,16 +305,17 @@ fn Network.send(edit self, name: Str, from: NodeIndex, to: NodeIndex) -> Text {
   if @nodes[from].is_down { return "down" }
 
   held = @nodes[from].ledger.records
-  payment_count = @nodes[from].payment_count
+  known = @nodes[from].payment_numbers
   @messages[name] = Message {
     from,
     to,
     count: held.size,
-    payment_count,
+    payment_count: known.size,
     records: proof_only(held.keys()),
+    payment_numbers: proof_only(known.keys()),
   }
 
-  "sent {held.size}{payments_suffix(payment_count)}"
+  "sent {held.size}{payments_suffix(known.size)}"
 }
 
 fn payments_suffix(count: Int) -> Text {
@@ -299,9 +329,11 @@ fn Network.deliver(edit self, name: Str) -> Text {
   if @nodes[message.to].is_down { return "down" }
   if @cut_links.has(link_between(message.from, message.to)) { return "blocked" }
 
-  edit delivered = @delivered_counts.get_or_insert((message.from, message.to), 0)
-  start = min(delivered, message.count)
+  edit delivered = @delivered_counts.get_or_insert((message.from, message.to), Delivered {})
+  start = min(delivered.count, message.count)
   incoming = @nodes[message.from].ledger.records_between(start, message.count)
+  payment_start = min(delivered.payment_count, message.payment_count)
+  incoming_payments = @nodes[message.from].payments_between(payment_start, message.payment_count)
 
   // The slice has all that the receiver lacks of the message, and nothing else.
   prove every record in message.records {
@@ -313,13 +345,36 @@ fn Network.deliver(edit self, name: Str) -> Text {
     record.node != @nodes[message.to].name or @nodes[message.to].ledger.records.has(record)
   }
 
-  delivered = max(delivered, message.count)
+  delivered.count = max(delivered.count, message.count)
+  delivered.payment_count = max(delivered.payment_count, message.payment_count)
 
   edit receiver = @nodes[message.to]
   added = receiver.ledger.merge(incoming)
-  learned = max(message.payment_count - receiver.payment_count, 0)
-  receiver.payment_count += learned
+  learned = learn_payments(edit receiver.payment_numbers, incoming_payments)
   "merged {added}{payments_suffix(learned)}"
+}
+
+// Returns the numbers at these positions in the order that the node learned of them.
+fn Node.payments_between(self, start: Size, end: Size) -> List<Int> {
+  require start <= end <= @payment_numbers.size
+  claim result == @payment_numbers.keys()[start..end]
+
+  List.filled_by(end - start, offset => @payment_numbers.key_at(start + offset))
+}
+
+// Adds the incoming numbers that aren't known yet, and returns how many that was (R11).
+fn learn_payments(edit known: Set<Int>, incoming: [Int]) -> Int {
+  claim every number: Int {
+    known.has(number) == ((old known).has(number) or incoming.has(number))
+  }
+
+  claim (old known).keys().is_prefix_of(known.keys())
+  claim result == known.size - (old known).size
+
+  size_before = known.size
+  for number in incoming { known.add(number) }
+
+  known.size - size_before
 }
 
 fn Network.split(edit self, one: NodeIndex, other: NodeIndex) -> Text {
@@ -407,11 +462,14 @@ fn Network.store_payment(edit self, treasurer: NodeIndex, credits: [Record]) {
   claim identical(self, Network { ..old self, nodes: @nodes, payments: @payments })
   claim identical(@nodes, (old @nodes).with_item_at(treasurer, Node {
     ..(old @nodes)[treasurer],
-    payment_count: @payments.count,
+    payment_numbers: @nodes[treasurer].payment_numbers,
   }))
 
+  claim @nodes[treasurer].payment_numbers.keys()
+    == (old @nodes)[treasurer].payment_numbers.keys() + [@payments.count]
+
   @payments.add(credits)
-  @nodes[treasurer].payment_count = @payments.count
+  @nodes[treasurer].payment_numbers.add(@payments.count)
 }
 
 fn Network.mark_settled(edit self, treasurer: NodeIndex, stall: Str) {

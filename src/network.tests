@@ -62,7 +62,8 @@ fn Network.expect_same_records_to_report_alike(self) {
   for later, node in @nodes {
     for earlier, other in @nodes[..later] {
       if node.is_down or other.is_down { continue }
-      if node.ledger.records == other.ledger.records and node.payment_count == other.payment_count {
+      if node.ledger.records == other.ledger.records
+          and node.payment_numbers == other.payment_numbers {
         expect @report(later) == @report(earlier)
         for stall in 0..@nodes.size {
           expect @statement(later, stall) == @statement(earlier, stall)
@@ -99,7 +100,7 @@ test "P4: nodes that have the same records and payments print the same reports a
 
   // The exchange makes sure that the comparison above had something to compare.
   expect network.nodes.all(node => node.ledger.records == network.nodes[0].ledger.records)
-  expect network.nodes.all(node => node.payment_count == network.payments.count)
+  expect network.nodes.all(node => node.payment_numbers.size == network.payments.count)
   expect network.nodes.all(node => not node.is_down)
 }
 

@@ -1,4 +1,4 @@
-// The treasurer's payments, and how many of them a node knows.
+// The payments that have been made, and which of them a node knows.
 import ./records { Record }
 
 // Says that the payment with this number covered this credit.
@@ -36,17 +36,17 @@ pub spec fn is_next_payment(was: Payments, now: Payments, credits: [Record]) -> 
     }
 }
 
-// The first `count` payments. Only one node pays, and a message carries all that its sender knew,
-// so a node never knows a payment without the earlier ones.
-pub data KnownPayments { all: read Payments, count: Size }
+// The payments that have these numbers.
+pub data KnownPayments { all: read Payments, numbers: read Set<Int> }
 
-// Returns none if the voucher is unpaid, or was paid by a later payment than these.
+// Returns none if the voucher is unpaid, or was paid by a payment that isn't one of these.
 pub fn KnownPayments.payout(self, voucher: Str) -> read Payout? {
-  claim (result is not none) == (@all.payouts.get(voucher) is some(made) and made.number <= @count)
+  claim (result is not none)
+    == (@all.payouts.get(voucher) is some(made) and @numbers.has(made.number))
   claim result is none or result == @all.payouts.get(voucher)
 
   payout = try @all.payouts.get(voucher)
-  if payout.number <= @count { payout } else { none }
+  if @numbers.has(payout.number) { payout } else { none }
 }
 
 // P6: two payments never share a voucher, whatever happens between them. No event removes or

@@ -83,7 +83,9 @@ pub spec fn is_owed(record: Record, records: [Record], known: KnownPayments) -> 
 }
 
 pub spec fn has_paid_records(records: [Record], known: KnownPayments) -> Bool {
-  every _, payout in known.all.payouts { payout.number > known.count or records.has(payout.credit) }
+  every _, payout in known.all.payouts {
+    not known.numbers.has(payout.number) or records.has(payout.credit)
+  }
 }
 
 pub spec fn is_in_rank_order(records: [Record]) -> Bool {

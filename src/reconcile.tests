@@ -6,7 +6,8 @@ fn record(voucher: Str, node: Str, stamp: Int) -> Record { Record { voucher, nod
 
 fn reconcile_unpaid(records: [Record]) -> List<Settlement> {
   payments = Payments()
-  reconcile(records, issued, KnownPayments { all: payments, count: 0 })
+  numbers = Set<Int>()
+  reconcile(records, issued, KnownPayments { all: payments, numbers })
 }
 
 test "no records earn nothing" { expect reconcile_unpaid([]).is_empty() }
@@ -27,11 +28,14 @@ test "a known payment fixes the credit, and one that isn't known yet doesn't" {
   v = [record("v", "a", 1), record("v", "b", 1), record("v", "c", 1)]
   w = [record("w", "a", 2), record("w", "b", 2)]
   var payments = Payments()
-  payments.add([v[1]])
-  payments.add([w[1]])
-  known = KnownPayments { all: payments, count: 1 }
+  is_v_first = each(true, false)
+  for credit in if is_v_first { [v[1], w[1]] } else { [w[1], v[1]] } { payments.add([credit]) }
+
+  number = if is_v_first { 1 } else { 2 }
+  numbers = Set.of([number])
+  known = KnownPayments { all: payments, numbers }
   expect reconcile([w[1], v[2], v[1], w[0], v[0]], issued, known) == [
-    Settlement { cents: 500, credit: v[1], flagged: [v[0], v[2]], payment: 1 },
+    Settlement { cents: 500, credit: v[1], flagged: [v[0], v[2]], payment: number },
     Settlement { cents: 200, credit: w[0], flagged: [w[1]] },
   ]
 }

@@ -55,7 +55,7 @@ spec fn follows_accept(was: Network, now: Network, node: Str, voucher: Str, answ
     and after.keys() == before.keys() + [new]
     and (every held in before { held.stamp < new.stamp })
     and (new.stamp == 1 or any held in before { held.stamp + 1 == new.stamp })
-    and only_node_differs(was, now, index, was.nodes[index].payment_count)
+    and only_node_differs(was, now, index, was.nodes[index].payment_numbers)
 }
 
 // R4, R7 and R11: a message gets all its sender's records and payments, unless the sender is down.
@@ -72,12 +72,13 @@ spec fn follows_send(
   if was.nodes[sender].is_down { return answer == "down" and identical(now, was) }
 
   held = was.nodes[sender].ledger.records.keys()
+  known = was.nodes[sender].payment_numbers.keys()
   message = now.messages.get(name) else return false
-  is_count_answer(answer, "sent", held.size, was.nodes[sender].payment_count)
+  is_count_answer(answer, "sent", held.size, known.size)
     and message.from == sender
     and message.to == receiver
     and message.records == held
-    and message.payment_count == was.nodes[sender].payment_count
+    and message.payment_numbers == known
     and (every other, _ in now.messages { other == name or was.messages.has(other) })
     and identical(now, Network { ..was, messages: now.messages })
 }
@@ -91,11 +92,14 @@ spec fn follows_deliver(was: Network, now: Network, name: Str, answer: Str) -> B
 
   before = was.nodes[message.to].ledger.records
   after = now.nodes[message.to].ledger.records
-  knew = was.nodes[message.to].payment_count
-  knows = max(knew, message.payment_count)
-  is_count_answer(answer, "merged", after.size - before.size, knows - knew)
+  knew = was.nodes[message.to].payment_numbers
+  knows = now.nodes[message.to].payment_numbers
+  is_count_answer(answer, "merged", after.size - before.size, knows.size - knew.size)
     and (every record: Record {
       after.has(record) == (before.has(record) or message.records.has(record))
+    })
+    and (every number: Int {
+      knows.has(number) == (knew.has(number) or message.payment_numbers.has(number))
     })
     and only_node_differs(was, now, message.to, knows)
 }
@@ -131,7 +135,7 @@ spec fn follows_report(now: Network, node: Str, answer: Str) -> Bool {
   index = now.node_indexes.get(node) else return false
   if now.nodes[index].is_down { return answer == "down" }
 
-  known = KnownPayments { all: now.payments, count: now.nodes[index].payment_count }
+  known = KnownPayments { all: now.payments, numbers: now.nodes[index].payment_numbers }
   answer == report_text(reconcile(now.nodes[index].ledger.records.keys(), now.issued, known))
 }
 
@@ -150,7 +154,7 @@ spec fn follows_pay(was: Network, now: Network, node: Str, stall: Str, answer: S
   }
 
   held = was.nodes[index].ledger.records.keys()
-  known = KnownPayments { all: was.payments, count: was.nodes[index].payment_count }
+  known = KnownPayments { all: was.payments, numbers: was.nodes[index].payment_numbers }
   any credits: List<Record> {
     are_unpaid_credits(credits, stall, held, known) and pays(was, now, index, credits, answer)
   }
@@ -164,9 +168,10 @@ spec fn pays(was: Network, now: Network, payer: NodeIndex, credits: [Record], an
   }
 
   number = now.payments.count
-  node = Node { ..was.nodes[payer], payment_count: number }
+  node = Node { ..was.nodes[payer], payment_numbers: now.nodes[payer].payment_numbers }
   answer == "payment {number} {value_of(credits, was.issued)} {voucher_list(credits)}"
     and is_next_payment(was.payments, now.payments, credits)
+    and node.payment_numbers.keys() == was.nodes[payer].payment_numbers.keys() + [number]
     and identical(now.nodes, was.nodes.with_item_at(payer, node))
     and identical(now, Network { ..unchanged, nodes: now.nodes, payments: now.payments })
 }
@@ -177,7 +182,7 @@ spec fn follows_statement(now: Network, node: Str, stall: Str, answer: Str) -> B
   index = now.node_indexes.get(node) else return false
   if now.nodes[index].is_down { return answer == "down" }
 
-  known = KnownPayments { all: now.payments, count: now.nodes[index].payment_count }
+  known = KnownPayments { all: now.payments, numbers: now.nodes[index].payment_numbers }
   answer == statement_text(now.nodes[index].ledger, now.issued, known, stall)
 }
 
@@ -186,15 +191,15 @@ spec fn Network.is_cut(self, one: NodeIndex, other: NodeIndex) -> Bool {
   @cut_links.has((one, other)) or @cut_links.has((other, one))
 }
 
-// Only this node's ledger may have changed, and it now knows `payment_count` payments. Leaves out
+// Only this node's ledger may have changed, and it now knows these payments. Leaves out
 // `delivered_counts`, which is a cache with a claim of its own.
 spec fn only_node_differs(
   was: Network,
   now: Network,
   changed: NodeIndex,
-  payment_count: Size,
+  payment_numbers: Set<Int>,
 ) -> Bool {
-  node = Node { ..was.nodes[changed], ledger: now.nodes[changed].ledger, payment_count }
+  node = Node { ..was.nodes[changed], ledger: now.nodes[changed].ledger, payment_numbers }
   identical(now.nodes, was.nodes.with_item_at(changed, node))
     and identical(now, Network { ..was, nodes: now.nodes, delivered_counts: now.delivered_counts })
 }
