@@ -57,10 +57,10 @@ pub type Network {
   // receiver still has all of that, so a delivery only has to look at what comes after it.
   delivered_counts: Map<(NodeIndex, NodeIndex), Delivered> = Map(),
 
-  // For a stall, how many records the treasurer held at its last `pay`. Each of the stall's was
-  // then paid or flagged, and so will never be owed. The next `pay` only has to look at the later
-  // ones.
-  settled_counts: Map<Text, Size> = Map(),
+  // For a payer and a stall, how many records the payer held when it last settled with the stall.
+  // Each of the stall's was then paid or flagged there, and so will never be owed. Its next `pay`
+  // only has to look at the later ones.
+  settled_counts: Map<(NodeIndex, NodeIndex), Size> = Map(),
 }
   // Names and positions lead to each other, so no two nodes share a name.
   claim every name, index in @node_indexes { index < @nodes.size and @nodes[index].name == name }
@@ -148,12 +148,12 @@ pub type Network {
   }
 
   // A payment only skips records that can never be owed.
-  claim every stall, count in @settled_counts {
-    @treasurer is some(index)
-      and index < @nodes.size
-      and count <= @nodes[index].ledger.records.size
-      and every record in @nodes[index].ledger.records.keys()[..count] {
-        record.node != stall or is_settled(record, @nodes[index].ledger.records, @payments)
+  claim every (payer, stall), count in @settled_counts {
+    payer < @nodes.size
+      and stall < @nodes.size
+      and count <= @nodes[payer].ledger.records.size
+      and every record in @nodes[payer].ledger.records.keys()[..count] {
+        record.node != @nodes[stall].name or is_settled(record, @nodes[payer], @payments)
       }
   }
 
@@ -189,9 +189,11 @@ pub type Network {
     }
   }
 
-spec fn is_settled(record: Record, held: Set<Record>, payments: Payments) -> Bool {
-  payments.payouts.has(record.voucher)
-    or any other in held { other.voucher == record.voucher and outranks(other, record) }
+spec fn is_settled(record: Record, node: Node, payments: Payments) -> Bool {
+  (payments.payouts.get(record.voucher) is some(payout) and node.payment_numbers.has(payout.number))
+    or any other in node.ledger.records {
+      other.voucher == record.voucher and outranks(other, record)
+    }
 }
 
 pub fn Network.new(node_names: [Text]) -> Network {
@@ -420,35 +422,36 @@ fn Network.pay(edit self, index: NodeIndex, stall: NodeIndex) -> Text {
   if @nodes[index].is_down { return "down" }
   if @treasurer != index { return "refused unauthorized" }
 
-  name = @nodes[stall].name
-  credits = @owed_to(index, name)
+  credits = @owed_to(index, stall)
   if credits.is_empty() {
-    @mark_settled(index, name)
+    @mark_settled(index, stall)
     return "refused nothing"
   }
 
   @store_payment(index, credits)
-  @mark_settled(index, name)
+  @mark_settled(index, stall)
   "payment {@payments.count} {total_cents(credits, @issued)} {voucher_list(credits)}"
 }
 
-fn Network.owed_to(self, treasurer: NodeIndex, stall: Str) -> List<Record> {
-  require treasurer < @nodes.size
+fn Network.owed_to(self, treasurer: NodeIndex, stall: NodeIndex) -> List<Record> {
+  require treasurer < @nodes.size, stall < @nodes.size
   proved require @treasurer == treasurer
   spec held = @nodes[treasurer].ledger.records
   claim result.size <= max_vouchers
-  claim are_unpaid_credits(result, stall, held.keys(), @known_at(treasurer))
+  claim are_unpaid_credits(result, @nodes[stall].name, held.keys(), @known_at(treasurer))
   claim every credit in result {
     held.has(credit) and @issued.has(credit.voucher) and not @payments.payouts.has(credit.voucher)
   }
 
   // Once these are paid, the stall can never be owed for any of the records that are held now.
   claim every record in held {
-    record.node != stall or result.has(record) or is_settled(record, held, @payments)
+    record.node != @nodes[stall].name
+      or result.has(record)
+      or is_settled(record, @nodes[treasurer], @payments)
   }
 
-  start = @settled_counts.get(stall) else 0
-  unpaid_credits(@nodes[treasurer].ledger, @known_at(treasurer), stall, start)
+  start = @settled_counts.get((treasurer, stall)) else 0
+  unpaid_credits(@nodes[treasurer].ledger, @known_at(treasurer), @nodes[stall].name, start)
 }
 
 fn Network.store_payment(edit self, treasurer: NodeIndex, credits: [Record]) {
@@ -472,16 +475,15 @@ fn Network.store_payment(edit self, treasurer: NodeIndex, credits: [Record]) {
   @nodes[treasurer].payment_numbers.add(@payments.count)
 }
 
-fn Network.mark_settled(edit self, treasurer: NodeIndex, stall: Str) {
-  require treasurer < @nodes.size
-  proved require @treasurer == treasurer
+fn Network.mark_settled(edit self, treasurer: NodeIndex, stall: NodeIndex) {
+  require treasurer < @nodes.size, stall < @nodes.size
   proved require every record in @nodes[treasurer].ledger.records {
-    record.node != stall or is_settled(record, @nodes[treasurer].ledger.records, @payments)
+    record.node != @nodes[stall].name or is_settled(record, @nodes[treasurer], @payments)
   }
 
   claim identical(self, Network { ..old self, settled_counts: @settled_counts })
 
-  @settled_counts[stall] = @nodes[treasurer].ledger.records.size
+  @settled_counts[(treasurer, stall)] = @nodes[treasurer].ledger.records.size
 }
 
 fn voucher_list(credits: [Record]) -> Text { credits.map(credit => credit.voucher).join(",") }
