@@ -15,6 +15,7 @@ pub type Event =
   | restart(node: Text)
   | report(node: Text)
   | treasurer(node: Text)
+  | handover(node: Text)
   | pay(node: Text, stall: Text)
   | statement(node: Text, stall: Text)
 
@@ -29,6 +30,7 @@ table Keyword | operand_count: Int {
   restart     | 1
   report      | 1
   treasurer   | 1
+  handover    | 1
   pay         | 2
   statement   | 2
 }
@@ -81,6 +83,7 @@ fn parse_fields(fields: [Str]) -> Event {
     :restart => :restart(parse_name(operands[0]))
     :report => :report(parse_name(operands[0]))
     :treasurer => :treasurer(parse_name(operands[0]))
+    :handover => :handover(parse_name(operands[0]))
     :pay => :pay(parse_name(operands[0]), parse_name(operands[1]))
     :statement => :statement(parse_name(operands[0]), parse_name(operands[1]))
   }
@@ -134,6 +137,7 @@ spec fn spells(fields: [Str], event: Event) -> Bool {
     :restart(node) => is_line(fields, "restart", [node])
     :report(node) => is_line(fields, "report", [node])
     :treasurer(node) => is_line(fields, "treasurer", [node])
+    :handover(node) => is_line(fields, "handover", [node])
     :pay(node, stall) => is_line(fields, "pay", [node, stall])
     :statement(node, stall) => is_line(fields, "statement", [node, stall])
   }
@@ -150,7 +154,7 @@ spec fn has_too_few(fields: [Str]) -> Bool {
   match word {
     "send" => fields.size < 4
     "issue" | "accept" | "split" | "heal" | "pay" | "statement" => fields.size < 3
-    "deliver" | "crash" | "restart" | "report" | "treasurer" => fields.size < 2
+    "deliver" | "crash" | "restart" | "report" | "treasurer" | "handover" => fields.size < 2
     else => false
   }
 }

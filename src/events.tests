@@ -10,7 +10,7 @@ test "only a space separates fields" {
 
 test "too few fields are missing, even if one of them is bad" {
   expect parse_event(each("issue", "issue v", "issue V", "accept a", "report")) fails :missing
-  expect parse_event(each("treasurer", "pay", "pay A", "statement a")) fails :missing
+  expect parse_event(each("treasurer", "handover", "pay", "pay A", "statement a")) fails :missing
 }
 
 test "an unrecognised event or an extra field is malformed" {

@@ -259,6 +259,78 @@ test "a statement shows which of a stall's sales are paid, flagged and owed" wit
   ])
 }
 
+test "a new treasurer is refused a voucher that was paid, until the payment reaches it"
+    with scenarios {
+  expect_answers("a old new", [
+    ("treasurer old", "ok"),
+    ("issue v 500", "ok"),
+    ("issue w 300", "ok"),
+    ("accept a v", "accepted a:1"),
+    ("send m1 a old", "sent 1"),
+    ("deliver m1", "merged 1"),
+    ("pay old a", "payment 1 500 v"),
+    ("crash old", "ok"),
+    ("handover new", "ok"),
+    ("pay new a", "refused nothing"),
+    ("accept a w", "accepted a:2"),
+    ("send m2 a new", "sent 2"),
+    ("deliver m2", "merged 2"),
+    ("pay new a", "refused stale"),
+    ("pay new a", "refused stale"),
+    ("statement new a", "a:1 v 500 owed\na:2 w 300 owed\nbalance 800"),
+    ("restart old", "ok"),
+    ("send m3 old new", "sent 1 payments 1"),
+    ("deliver m3", "merged 0 payments 1"),
+    ("pay new a", "payment 2 300 w"),
+  ])
+}
+
+test "a voucher that was paid to one stall isn't paid to another after a handover" with scenarios {
+  expect_answers("a b c", [
+    ("treasurer c", "ok"),
+    ("issue v 500", "ok"),
+    ("accept a v", "accepted a:1"),
+    ("accept b v", "accepted b:1"),
+    ("accept c v", "accepted c:1"),
+    ("pay c c", "payment 1 500 v"),
+    ("handover b", "ok"),
+    ("pay b b", "refused stale"),
+    ("send m1 a b", "sent 1"),
+    ("deliver m1", "merged 1"),
+    ("pay b b", "refused nothing"),
+    ("pay b a", "refused stale"),
+    ("send m2 c b", "sent 1 payments 1"),
+    ("deliver m2", "merged 1 payments 1"),
+    ("pay b a", "refused nothing"),
+    ("report b", "v 500 credit c:1 paid 1 flagged a:1,b:1\npaid c 500\ntotal 500"),
+  ])
+}
+
+test "a treasurer that lacks a payment still pays for other vouchers, and doesn't learn of it"
+    with scenarios {
+  expect_answers("a b c", [
+    ("treasurer a", "ok"),
+    ("issue v 500", "ok"),
+    ("issue w 300", "ok"),
+    ("accept a v", "accepted a:1"),
+    ("send before a b", "sent 1"),
+    ("deliver before", "merged 1"),
+    ("pay a a", "payment 1 500 v"),
+    ("handover b", "ok"),
+    ("accept b w", "accepted b:2"),
+    ("pay b a", "refused stale"),
+    ("pay b b", "payment 2 300 w"),
+    ("send m1 b c", "sent 2 payments 1"),
+    ("deliver m1", "merged 2 payments 1"),
+    ("report c", "v 500 credit a:1\nw 300 credit b:2 paid 2\nowed a 500\npaid b 300\ntotal 800"),
+    ("send m2 a c", "sent 1 payments 1"),
+    ("deliver m2", "merged 0 payments 1"),
+    ("send m3 c b", "sent 2 payments 2"),
+    ("deliver m3", "merged 0 payments 1"),
+    ("pay b a", "refused nothing"),
+  ])
+}
+
 test "ticket example: each payment covers what is still owed" with scenarios {
   expect_answers("a b office", [
     ("treasurer office", "ok"),
@@ -473,6 +545,10 @@ test "the first failure that applies wins, even on a node that is down" with sce
     ("crash x", "unknown"),
     ("restart", "missing"),
     ("restart x", "unknown"),
+    ("handover", "missing"),
+    ("handover A", "malformed"),
+    ("handover x x", "malformed"),
+    ("handover x", "unknown"),
     ("pay x", "missing"),
     ("pay x A", "malformed"),
     ("pay a a a", "malformed"),

@@ -14,8 +14,8 @@ pub type Model {
   messages: Map<Text, (Text, Text, List<Use>, List<Payment>)> = Map(),
   cuts: List<(Text, Text)> = [],
   down: List<Text> = [],
-  treasurers: List<Text> = [],
-  payments_made: Int = 0,
+  treasurer: Text? = none,
+  payments_made: List<Payment> = [],
 }
 
 pub fn Model.new(nodes: [Text]) -> Model {
@@ -32,7 +32,7 @@ fn kinds_after(word: Str) -> List<Kind>? {
     "send" => [:name, :node, :node]
     "deliver" => [:name]
     "split" | "heal" | "pay" | "statement" => [:node, :node]
-    "crash" | "restart" | "report" | "treasurer" => [:node]
+    "crash" | "restart" | "report" | "treasurer" | "handover" => [:node]
     else => none
   }
 }
@@ -85,8 +85,12 @@ pub fn Model.answer(edit self, line: Str) -> Text {
     ["restart", node] => @down.retain(other => other != node)
     ["report", node] => return @report(node)
     ["treasurer", node] => {
-      if not @treasurers.is_empty() { return "duplicate" }
-      @treasurers.push(node)
+      if @treasurer is not none { return "duplicate" }
+      @treasurer = node
+    }
+    ["handover", node] => {
+      if @treasurer is none { return "refused vacant" }
+      @treasurer = node
     }
     ["pay", node, stall] => return @pay(node, stall)
     ["statement", node, stall] => return @statement(node, stall)
@@ -182,14 +186,19 @@ fn Model.report(self, node: Str) -> Text {
 
 fn Model.pay(edit self, node: Str, stall: Str) -> Text {
   if @down.has(node) { return "down" }
-  if not @treasurers.has(node) { return "refused unauthorized" }
+  if @treasurer != node { return "refused unauthorized" }
 
   owed = @credits(node, stall, is_paid: false)
   if owed.is_empty() { return "refused nothing" }
 
-  @payments_made += 1
-  @known[node].push((@payments_made, owed))
-  "payment {@payments_made} {@value(owed)} " + owed.map(use => use.2).join(",")
+  unheard_of = @payments_made.filter(payment => not @known[node].has(payment))
+  paid_elsewhere = unheard_of.flat_map(payment => payment.1.map(use => use.2))
+  if owed.any(use => paid_elsewhere.has(use.2)) { return "refused stale" }
+
+  number = @payments_made.size + 1
+  @payments_made.push((number, owed))
+  @known[node].push((number, owed))
+  "payment {number} {@value(owed)} " + owed.map(use => use.2).join(",")
 }
 
 fn Model.statement(self, node: Str, stall: Str) -> Text {

@@ -100,13 +100,8 @@ pub type Network {
     }
   }
 
-  // The treasurer knows every payment, so it can tell whether any voucher has been paid.
-  claim if @treasurer is some(index) {
-    index < @nodes.size
-      and every number in 1..=@payments.count { @nodes[index].payment_numbers.has(number) }
-  } else {
-    @payments.count == 0
-  }
+  // The treasurer is one of the nodes, and nothing is paid until there is one.
+  claim if @treasurer is some(index) { index < @nodes.size } else { @payments.count == 0 }
 
   // A message's counts stand for exactly the records and payments that it was sent with.
   claim every _, message in @messages {
@@ -173,8 +168,8 @@ pub type Network {
     every name, was in old @messages { @messages.get(name) is some(now) and identical(now, was) }
   }
 
-  // The treasurer is never replaced (R9).
-  claim every method { old @treasurer is none or @treasurer == old @treasurer }
+  // Once a treasurer is named, there always is one (R9, R14).
+  claim every method { old @treasurer is none or @treasurer is not none }
 
   // A payment never changes, or gains a voucher, and a node never forgets one (P7).
   claim every method {
@@ -245,6 +240,7 @@ pub fn Network.apply(edit self, event: Event) -> Text {
       :restart(node) => result == "ok" and sets_node(old self, self, node, is_down: false)
       :report(node) => identical(self, old self) and follows_report(self, node, result)
       :treasurer(node) => result == "ok" and follows_treasurer(old self, self, node)
+      :handover(node) => follows_handover(old self, self, node, result)
       :pay(node, stall) => follows_pay(old self, self, node, stall, result)
       :statement(node, stall) =>
         identical(self, old self) and follows_statement(self, node, stall, result)
@@ -262,6 +258,7 @@ pub fn Network.apply(edit self, event: Event) -> Text {
     :restart(node) => @set_down(@find_node(node), false)
     :report(node) => @report(@find_node(node))
     :treasurer(node) => @name_treasurer(@find_node(node))
+    :handover(node) => @hand_over(@find_node(node))
     :pay(node, stall) => @pay(@find_node(node), @find_node(stall))
     :statement(node, stall) => @statement(@find_node(node), @find_node(stall))
   }
@@ -415,6 +412,15 @@ fn Network.name_treasurer(edit self, index: NodeIndex) -> Text {
   "ok"
 }
 
+fn Network.hand_over(edit self, index: NodeIndex) -> Text {
+  require index < @nodes.size
+
+  if @treasurer is none { return "refused vacant" }
+
+  @treasurer = index
+  "ok"
+}
+
 fn Network.pay(edit self, index: NodeIndex, stall: NodeIndex) -> Text {
   require index < @nodes.size, stall < @nodes.size
   claim follows_pay(old self, self, (old @nodes)[index].name, (old @nodes)[stall].name, result)
@@ -428,6 +434,9 @@ fn Network.pay(edit self, index: NodeIndex, stall: NodeIndex) -> Text {
     return "refused nothing"
   }
 
+  // An earlier treasurer may have paid one of these, by a payment that hasn't reached this node.
+  if credits.any(credit => @payments.payouts.has(credit.voucher)) { return "refused stale" }
+
   @store_payment(index, credits)
   @mark_settled(index, stall)
   "payment {@payments.count} {total_cents(credits, @issued)} {voucher_list(credits)}"
@@ -435,13 +444,10 @@ fn Network.pay(edit self, index: NodeIndex, stall: NodeIndex) -> Text {
 
 fn Network.owed_to(self, treasurer: NodeIndex, stall: NodeIndex) -> List<Record> {
   require treasurer < @nodes.size, stall < @nodes.size
-  proved require @treasurer == treasurer
   spec held = @nodes[treasurer].ledger.records
   claim result.size <= max_vouchers
   claim are_unpaid_credits(result, @nodes[stall].name, held.keys(), @known_at(treasurer))
-  claim every credit in result {
-    held.has(credit) and @issued.has(credit.voucher) and not @payments.payouts.has(credit.voucher)
-  }
+  claim every credit in result { held.has(credit) and @issued.has(credit.voucher) }
 
   // Once these are paid, the stall can never be owed for any of the records that are held now.
   claim every record in held {

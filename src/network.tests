@@ -43,6 +43,7 @@ test "every short line gets the model's answer, however many faults it has" {
       "restart",
       "report",
       "treasurer",
+      "handover",
       "pay",
       "statement",
       "refund",

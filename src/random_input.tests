@@ -14,13 +14,16 @@ pub fn random_lines(edit rng: random.Rng) -> List<Text> {
   var lines = List<Text>(), sent = 0
 
   // Most payments come from this node, since the others' are refused.
-  office = any_node(edit rng)
+  var office = any_node(edit rng)
+
+  // On some days, the job never passes on.
+  has_handovers = rng.below(4) > 0
   for _ in 0..300 {
     node = any_node(edit rng)
     other = any_node(edit rng)
     voucher = "v{rng.below(voucher_count)}"
     message = "m{rng.below(sent + 1)}"
-    lines.push(match rng.below(30) {
+    lines.push(match rng.below(32) {
       0..=3 => "issue {voucher} {1 + rng.below(1_000_000)}"
       4..=9 => "accept {node} {voucher}"
       10..=11 => {
@@ -37,6 +40,10 @@ pub fn random_lines(edit rng: random.Rng) -> List<Text> {
       24..=25 => "pay {office} {other}"
       26 => "pay {node} {other}"
       27..=28 => "statement {node} {other}"
+      29..=30 if has_handovers => {
+        office = node
+        "handover {node}"
+      }
       else => "report {node}"
     })
   }

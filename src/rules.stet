@@ -6,8 +6,12 @@ spec fn names_unknown(was: Network, event: Event) -> Bool {
   match event {
     :issue(_, _) => false
     :deliver(message) => not was.messages.has(message)
-    :accept(node, _) | :crash(node) | :restart(node) | :report(node) | :treasurer(node) =>
-      not was.node_indexes.has(node)
+    :accept(node, _)
+      | :crash(node)
+      | :restart(node)
+      | :report(node)
+      | :treasurer(node)
+      | :handover(node) => not was.node_indexes.has(node)
     :send(_, one, other)
       | :split(one, other)
       | :heal(one, other)
@@ -145,6 +149,13 @@ spec fn follows_treasurer(was: Network, now: Network, node: Str) -> Bool {
   now.treasurer == index and identical(now, Network { ..was, treasurer: now.treasurer })
 }
 
+// R14: if there's a treasurer, this node takes its place, whoever is down or cut off.
+spec fn follows_handover(was: Network, now: Network, node: Str, answer: Str) -> Bool {
+  if was.treasurer is none { return answer == "refused vacant" and identical(now, was) }
+
+  answer == "ok" and follows_treasurer(was, now, node)
+}
+
 // R10: the treasurer pays all of the stall's unpaid credits and no others, and only it knows that.
 spec fn follows_pay(was: Network, now: Network, node: Str, stall: Str, answer: Str) -> Bool {
   index = was.node_indexes.get(node) else return false
@@ -165,6 +176,10 @@ spec fn pays(was: Network, now: Network, payer: NodeIndex, credits: [Record], an
   unchanged = Network { ..was, settled_counts: now.settled_counts }
   if credits.is_empty() {
     return answer == "refused nothing" and identical(now, unchanged)
+  }
+
+  if any credit in credits { was.payments.payouts.has(credit.voucher) } {
+    return answer == "refused stale" and identical(now, unchanged)
   }
 
   number = now.payments.count
