@@ -153,3 +153,55 @@ test "P7: once a node reports a credit as paid, it always does" (seed: u32) {
     }
   }
 }
+
+test "P9: one node at most may pay" (seed: u32) {
+  var rng = random.new(seed), network = Network(node_names)
+  for line in random_lines(edit rng) {
+    _ = network.answer(line)
+    if not line.starts_with("handover") { continue }
+
+    var tried = copy network
+    for node in node_names { _ = tried.answer("restart {node}") }
+
+    expect node_names.count(node => tried.answer("pay {node} n") != "refused unauthorized") <= 1
+  }
+}
+
+// Returns every node's report and statements, even if it's down.
+fn Network.books(self) -> List<Text> {
+  var tried = copy self, books = List<Text>()
+  for node in node_names {
+    _ = tried.answer("restart {node}")
+    books.push(tried.answer("report {node}"))
+    for stall in node_names { books.push(tried.answer("statement {node} {stall}")) }
+  }
+
+  books
+}
+
+test "P10: a handover changes no node's report or statements" (seed: u32) {
+  var rng = random.new(seed), network = Network(node_names)
+  for line in random_lines(edit rng) {
+    before = if line.starts_with("handover") { network.books() } else { none }
+    _ = network.answer(line)
+    if before is some(books) { expect network.books() == books }
+  }
+}
+
+test "random days have stale refusals, and treasurers that pay while they lack a payment" {
+  var stale = 0, paid_while_lacking = 0
+  for seed in 0..50 {
+    var rng = random.new(u32(seed)), network = Network(node_names)
+    for line in random_lines(edit rng) {
+      answer = network.answer(line)
+      if answer == "refused stale" { stale += 1 }
+      if answer.starts_with("payment") and network.treasurer is some(payer) {
+        if network.nodes[payer].payment_numbers.size < network.payments.count {
+          paid_while_lacking += 1
+        }
+      }
+    }
+  }
+
+  expect stale >= 25 and paid_while_lacking >= 25
+}

@@ -18,12 +18,12 @@ pub fn random_lines(edit rng: random.Rng) -> List<Text> {
 
   // On some days, the job never passes on.
   has_handovers = rng.below(4) > 0
-  for _ in 0..300 {
+  for _ in 0..340 {
     node = any_node(edit rng)
     other = any_node(edit rng)
     voucher = "v{rng.below(voucher_count)}"
     message = "m{rng.below(sent + 1)}"
-    lines.push(match rng.below(32) {
+    lines.push(match rng.below(34) {
       0..=3 => "issue {voucher} {1 + rng.below(1_000_000)}"
       4..=9 => "accept {node} {voucher}"
       10..=11 => {
@@ -44,6 +44,8 @@ pub fn random_lines(edit rng: random.Rng) -> List<Text> {
         office = node
         "handover {node}"
       }
+      // A node's own sales need no message, so it often has some to pay soon after a handover.
+      31..=32 => "pay {office} {office}"
       else => "report {node}"
     })
   }
