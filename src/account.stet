@@ -81,7 +81,7 @@ fn only_unpaid(sales: [Record], ledger: Ledger, known: KnownPayments) -> List<Re
   sales.filter(sale => is_unpaid_credit(sale, ledger, known))
 }
 
-fn is_unpaid_credit(sale: Record, ledger: Ledger, known: KnownPayments) -> Bool {
+pub fn is_unpaid_credit(sale: Record, ledger: Ledger, known: KnownPayments) -> Bool {
   proved require ledger.records.has(sale)
   claim result == is_owed(sale, ledger.records.keys(), known)
 

@@ -2,8 +2,8 @@
 part rules, promises
 
 import ./account {
-  are_unpaid_credits, statement_ignores_order, statement_text, total_cents, unpaid_credits,
-  value_of,
+  are_unpaid_credits, is_unpaid_credit, statement_ignores_order, statement_text, total_cents,
+  unpaid_credits, value_of,
 }
 import ./events { Event, Failure }
 import ./ledger { Ledger }
@@ -61,6 +61,10 @@ pub type Network {
   // Each of the stall's was then paid or flagged there, and so will never be owed. Its next `pay`
   // only has to look at the later ones.
   settled_counts: Map<(NodeIndex, NodeIndex), Size> = Map(),
+
+  // For a payer and a stall, a credit that last made `pay` refuse as stale. While the payer still
+  // has it as owed, `pay` can refuse again without looking at the stall's other records.
+  stale_credits: Map<(NodeIndex, NodeIndex), Record> = Map(),
 }
   // Names and positions lead to each other, so no two nodes share a name.
   claim every name, index in @node_indexes { index < @nodes.size and @nodes[index].name == name }
@@ -150,6 +154,15 @@ pub type Network {
       and every record in @nodes[payer].ledger.records.keys()[..count] {
         record.node != @nodes[stall].name or is_settled(record, @nodes[payer], @payments)
       }
+  }
+
+  // A remembered credit is one of the stall's records that the payer holds, for a paid voucher.
+  claim every (payer, stall), credit in @stale_credits {
+    payer < @nodes.size
+      and stall < @nodes.size
+      and credit.node == @nodes[stall].name
+      and @nodes[payer].ledger.records.has(credit)
+      and @payments.payouts.has(credit.voucher)
   }
 
   // No event removes a node or a held record (P5), or changes a voucher's amount (R1).
@@ -427,6 +440,7 @@ fn Network.pay(edit self, index: NodeIndex, stall: NodeIndex) -> Text {
 
   if @nodes[index].is_down { return "down" }
   if @treasurer != index { return "refused unauthorized" }
+  if @is_still_stale(index, stall) { return "refused stale" }
 
   credits = @owed_to(index, stall)
   if credits.is_empty() {
@@ -435,11 +449,21 @@ fn Network.pay(edit self, index: NodeIndex, stall: NodeIndex) -> Text {
   }
 
   // An earlier treasurer may have paid one of these, by a payment that hasn't reached this node.
-  if credits.any(credit => @payments.payouts.has(credit.voucher)) { return "refused stale" }
+  if @payments.last_paid_of(credits) is some(credit) {
+    @stale_credits[(index, stall)] = credit
+    return "refused stale"
+  }
 
   @store_payment(index, credits)
   @mark_settled(index, stall)
   "payment {@payments.count} {total_cents(credits, @issued)} {voucher_list(credits)}"
+}
+
+fn Network.is_still_stale(self, treasurer: NodeIndex, stall: NodeIndex) -> Bool {
+  require treasurer < @nodes.size
+
+  credit = @stale_credits.get((treasurer, stall)) else return false
+  is_unpaid_credit(credit, @nodes[treasurer].ledger, @known_at(treasurer))
 }
 
 fn Network.owed_to(self, treasurer: NodeIndex, stall: NodeIndex) -> List<Record> {

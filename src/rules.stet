@@ -171,9 +171,14 @@ spec fn follows_pay(was: Network, now: Network, node: Str, stall: Str, answer: S
   }
 }
 
-// Leaves out `settled_counts`, which is a cache with a claim of its own.
+// Leaves out `settled_counts` and `stale_credits`, which are caches with claims of their own.
 spec fn pays(was: Network, now: Network, payer: NodeIndex, credits: [Record], answer: Str) -> Bool {
-  unchanged = Network { ..was, settled_counts: now.settled_counts }
+  unchanged = Network {
+    ..was,
+    settled_counts: now.settled_counts,
+    stale_credits: now.stale_credits,
+  }
+
   if credits.is_empty() {
     return answer == "refused nothing" and identical(now, unchanged)
   }

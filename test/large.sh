@@ -91,6 +91,42 @@ awk 'BEGIN {
 } > expected
 tail -n +400002 out | cmp expected -
 
+# The job passes back and forth after each sale, and each treasurer hears from the last.
+awk 'BEGIN {
+  print "treasurer y"
+  for (i = 1; i <= 200000; i++) {
+    to = i % 2 ? "x" : "y"
+    from = i % 2 ? "y" : "x"
+    print "issue v" i " 7\naccept a v" i "\nsend a" i " a " to "\ndeliver a" i
+    print "handover " to "\npay " to " a"
+    print "send m" i " " from " " to "\ndeliver m" i "\npay " to " a"
+  }
+}' | timeout 60 "$PROGRAM" a x y > out
+seq 200000 | sed 's/.*/payment & 7 v&/' > expected
+grep '^payment' out | cmp expected -
+[ "$(grep -c '^refused stale$' out)" = 199999 ]
+
+# A stall is refused after each sale, while the old treasurer's payments trickle in.
+awk 'BEGIN {
+  print "treasurer old"
+  for (i = 1; i <= 200000; i++) {
+    print "issue v" i " 7\naccept a v" i "\nsend a" i " a old\ndeliver a" i
+    print "pay old a\nsend m" i " old new"
+  }
+  print "handover new"
+  for (i = 1; i <= 200000; i++) {
+    print "issue w" i " 7\naccept a w" i "\nsend b" i " a new\ndeliver b" i
+    print "pay new a\ndeliver m" i
+  }
+  print "pay new a"
+}' | timeout 60 "$PROGRAM" a old new > out
+[ "$(grep -c '^refused stale$' out)" = 200000 ]
+{
+  printf 'payment 200001 1400000 '
+  seq 200000 | LC_ALL=C sort | sed 's/^/w/' | paste -sd, -
+} > expected
+tail -n 1 out | cmp expected -
+
 # A line may be any length.
 awk 'BEGIN { printf "report"; for (i = 0; i < 1000000; i++) printf "          "; print "a" }' |
   timeout 60 "$PROGRAM" a > out
