@@ -240,6 +240,13 @@ pub fn Network.apply(edit self, event: Event) -> Text {
   claim if fails { identical(self, old self) }
   claim if succeeds and (result == "down" or result == "blocked") { identical(self, old self) }
 
+  // Money only leaves by the treasurer's `pay` (P9), and only a handover replaces it (R14).
+  claim identical(@payments, old @payments)
+    or (event is :pay(node, _)
+      and old @treasurer is some(payer)
+      and (old @nodes)[payer].name == node)
+  claim event is :handover(_) or old @treasurer is none or @treasurer == old @treasurer
+
   // Each event gives the answer and makes the change that its rule says, and no other change.
   claim if succeeds {
     match event {
@@ -440,7 +447,14 @@ fn Network.pay(edit self, index: NodeIndex, stall: NodeIndex) -> Text {
 
   if @nodes[index].is_down { return "down" }
   if @treasurer != index { return "refused unauthorized" }
-  if @is_still_stale(index, stall) { return "refused stale" }
+  if @is_still_stale(index, stall) {
+    // The full search would have found the remembered credit too.
+    prove if @owed_to(index, stall) returns owed {
+      any credit in owed { @payments.payouts.has(credit.voucher) }
+    }
+
+    return "refused stale"
+  }
 
   credits = @owed_to(index, stall)
   if credits.is_empty() {

@@ -73,6 +73,38 @@ pub proof fn same_records_report_alike(
   )
 }
 
+// P9: if two nodes could each make the next payment, they're the same node.
+pub proof fn one_node_may_pay(
+  was: Network,
+  one: Str,
+  other: Str,
+  stalls: (Text, Text),
+  outcomes: (Network, Network),
+  answers: (Text, Text),
+) {
+  require follows_pay(was, outcomes.0, one, stalls.0, answers.0)
+  require follows_pay(was, outcomes.1, other, stalls.1, answers.1)
+  require outcomes.0.payments != was.payments, outcomes.1.payments != was.payments
+  claim one == other
+}
+
+// P10: every node answers `report` and `statement` after a handover as it did before.
+pub proof fn handover_changes_no_books(
+  was: Network,
+  now: Network,
+  successor: Str,
+  answer: Str,
+  node: NodeIndex,
+  stall: NodeIndex,
+) {
+  require follows_handover(was, now, successor, answer)
+  require node < was.nodes.size, stall < was.nodes.size
+  claim if was.report(node) returns before and now.report(node) returns after { before == after }
+  claim if was.statement(node, stall) returns before and now.statement(node, stall) returns after {
+    before == after
+  }
+}
+
 proof fn equal_sets_are_permutations(a: Set<Record>, b: Set<Record>) {
   require a == b
   claim is_permutation(a.keys(), b.keys())
