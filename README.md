@@ -1,6 +1,6 @@
 # Offline voucher redemption sync
 
-Simulates market stalls that accept single-use vouchers while offline, and upload their records over a network that loses, delays and repeats messages. Any node can report which stall is reimbursed for each voucher, and which uses were double spending. One node, the treasurer, pays the stalls, and never pays for a voucher twice. SPEC.md has the events and rules, and NOTES.md has what it leaves open.
+Simulates market stalls that accept single-use vouchers while offline, and upload their records over a network that loses, delays and repeats messages. Any node can report which stall is reimbursed for each voucher, and which uses were double spending. One node, the treasurer, pays the stalls, and that job can pass to another node. No voucher is ever paid twice. SPEC.md has the events and rules, and NOTES.md has what it leaves open.
 
 ## Running it
 Build it with `stet build`. Name the nodes as arguments, and give it one event on each line:
@@ -39,6 +39,16 @@ Their answers are:
     a:1 v 500 paid 1
     balance 0
 
+## Changing the treasurer
+`handover NODE` makes NODE the treasurer at once, even if it or the old treasurer is down or split off. It moves no records or payments. So if you can, first send a message from the old treasurer to the new one, and deliver it.
+
+| Answer | Why | What to do |
+|-|-|-|
+| `refused vacant`, to `handover` | No treasurer has been named. | Name one with `treasurer NODE`. |
+| `refused stale`, to `pay` | The treasurer's report owes the stall for a voucher that an earlier treasurer has paid, to this stall or another, and that payment hasn't reached it. | Get it the payment, and `pay` again. Send it a message from the earlier treasurer, or from any node that has heard from that one since it paid, and deliver it, after any `restart` or `heal` that's needed. If there were several earlier treasurers, you may need one from each. |
+
+A stale refusal pays the stall nothing, even for its other vouchers, and it lasts until the payment arrives. Stalls that aren't owed for such a voucher are paid as usual.
+
 ## What's proved
 These hold for every call that returns. The proofs of the answers start from a line's fields, and stop at the answer's text, or at a report's or a statement's list of lines.
 
@@ -50,15 +60,16 @@ These hold for every call that returns. The proofs of the answers start from a l
 **After any sequence of events** (the claims on `Network` in src/network.stet, and src/promises.stet)
 - Nodes that are up and have the same records and payments print the same reports and statements, in whatever order those came (P4).
 - No held record is removed, and no two different records share an ID (P5).
-- No voucher is in two payments, or twice in one (P6, src/payments.stet).
+- No voucher is in two payments, or twice in one, whoever made them (P6, src/payments.stet).
 - No payment ever changes, and no node forgets one. A node holds the records of every payment that it knows, so by P3 those credits never move there (P7).
-- The treasurer is never replaced, and knows every payment.
+- One node at most may pay at any moment (P9). Only the treasurer's `pay` makes a payment, and only a handover replaces the treasurer.
+- A handover changes no node's report or statements (P10).
 - Every held record's voucher was issued, and no voucher's amount or message ever changes.
 
 **Each event** (`Network.apply`, whose rules are in src/rules.stet)
-- Every event but `report` and `statement` gives the answer and makes the change that R1 to R7 and R9 to R11 say, and leaves all other records, payments, amounts, messages, links and crashes alone. So after `merged`, the receiver holds what it held before and every record and payment that the sender had at `send`, and no other.
-- Only a treasurer that is up can pay. The payment has the next number, covers exactly the credits that its report has as the stall's and unpaid, and is for their sum. It's refused just if there are none. Writing out its list of vouchers is only tested.
-- An event that fails, or answers `down` or `blocked`, changes nothing. A refused `pay` changes at most a cache, which is proved never to hide a credit.
+- Every event but `report` and `statement` gives the answer and makes the change that R1 to R7, R9 to R11 and R14 say, and leaves all other records, payments, amounts, messages, links and crashes alone. So after `merged`, the receiver holds what it held before and every record and payment that the sender had at `send`, and no other.
+- Only a treasurer that is up can pay. The payment has the next number, covers exactly the credits that its report has as the stall's and unpaid, and is for their sum. It's refused as `nothing` just if there are none, and as `stale` just if one of their vouchers has been paid already. Writing out its list of vouchers is only tested.
+- An event that fails, or answers `down` or `blocked`, changes nothing. A refused `pay` changes at most two caches, which are proved never to change an answer.
 - An event fails as `unknown` or `duplicate` exactly when the spec says so. `unknown` wins, and both win over `down`.
 - `report` and `statement` change nothing. They answer `down` on a node that is down, and otherwise use that node's records and payments.
 
@@ -73,14 +84,14 @@ These hold for every call that returns. The proofs of the answers start from a l
 **No crashes** from an index that's out of range, a voucher with no amount, or a sum of cents that overflows.
 
 ## What's only tested
-Random runs are compared with a plain model of the spec, in src/model.tests. They have late, lost and repeated messages, splits, crashes, damaged lines and undeclared nodes. Those runs and listed examples are all that checks:
+Random runs are compared with a plain model of the spec, in src/model.tests. They have late, lost and repeated messages, splits, crashes, handovers, damaged lines and undeclared nodes. Those runs and listed examples are all that checks:
 - Cutting the input into lines and fields, and skipping blank lines.
 - That each line is parsed and then applied once, in order, so that `missing` and `malformed` win over the other failures. Every combination of up to four fields from a small set is tried too. The same order for the arguments has only listed examples.
 - That a voucher's line in a report shows the amount, credit, payment and flags that reconcile gave, and that a printed report or statement has all its lines.
 - That a `payment` answer lists all the vouchers that the payment covered, in order.
 - Printing the answers, a failure's word and line number, and which exit code goes with it.
 
-For size, test/large.sh runs 1.8 million events, an upload of 200,000 records, 200,000 payments, one payment for 200,000 vouchers, and 20,000 stalls that all take one voucher, or that are each paid and ask for a statement.
+For size, test/large.sh runs 1.8 million events, an upload of 200,000 records, 200,000 payments, one payment for 200,000 vouchers, and 20,000 stalls that all take one voucher, or that are each paid and ask for a statement. It also runs 200,000 handovers, and 200,000 stale refusals of one stall. Such a refusal rereads the stall's unsettled records only if the credit that caused the last one is no longer owed.
 
 ## What's checked at run time
 Stamps and the line number fit in 64 bits. Breaking either would take 2^63 lines of input. Reconcile also checks that it finds a voucher's paid record, though its callers are proved to pass it. Running out of memory isn't ruled out.
