@@ -391,6 +391,7 @@ fn learn_payments(edit known: Set<Int>, incoming: [Int]) -> Int {
   claim result == known.size - (old known).size
 
   size_before = known.size
+  known.reserve(incoming.size)
   for number in incoming { known.add(number) }
 
   known.size - size_before
