@@ -47,10 +47,10 @@ Their answers are:
 | `refused vacant`, to `handover` | No treasurer has been named. | Name one with `treasurer NODE`. |
 | `refused stale`, to `pay` | The treasurer's report owes the stall for a voucher that an earlier treasurer has paid, to this stall or another, and that payment hasn't reached it. | Get it the payment, and `pay` again. Send it a message from the earlier treasurer, or from any node that has heard from that one since it paid, and deliver it, after any `restart` or `heal` that's needed. If there were several earlier treasurers, you may need one from each. |
 
-A stale refusal pays the stall nothing, even for its other vouchers, and it lasts until the payment arrives. Stalls that aren't owed for such a voucher are paid as usual.
+A stale refusal pays the stall nothing, even for its other vouchers, and it lasts until the payment arrives, or a late record moves that voucher's credit to another stall. If the only node that knows the payment never restarts, the stall may never be paid again. Stalls that aren't owed for such a voucher are paid as usual.
 
 ## What's proved
-These hold for every call that returns. The proofs of the answers start from a line's fields, and stop at the answer's text, or at a report's or a statement's list of lines.
+The proofs cover the work between reading a line's fields and printing its answer. Reading and printing are only tested, as the next section says. P1 and R1 and so on are the promises and rules in SPEC.md.
 
 **The three functions**
 - **Accept (P1, `Ledger.accept` in src/ledger.stet).** A voucher is accepted exactly when it's issued and no held record names it. That adds one record, stamped one above the highest held. A refusal changes nothing, and one for a spent voucher names its first record in rank.
@@ -60,7 +60,7 @@ These hold for every call that returns. The proofs of the answers start from a l
 **After any sequence of events** (the claims on `Network` in src/network.stet, and src/promises.stet)
 - Nodes that are up and have the same records and payments print the same reports and statements, in whatever order those came (P4).
 - No held record is removed, and no two different records share an ID (P5).
-- No voucher is in two payments, or twice in one, whoever made them (P6, src/payments.stet).
+- No voucher is in two payments, or twice in one, whoever made them (P6, src/payments.stet). After a handover, this depends on `pay` seeing every payment ever made, even one that no message has brought. So does numbering the payments. The simulation can see them all, but real offices would need a list that they share.
 - No payment ever changes, and no node forgets one. A node holds the records of every payment that it knows, so by P3 those credits never move there (P7).
 - One node at most may pay at any moment (P9). Only the treasurer's `pay` makes a payment, and only a handover replaces the treasurer.
 - A handover changes no node's report or statements (P10).
@@ -68,12 +68,12 @@ These hold for every call that returns. The proofs of the answers start from a l
 
 **Each event** (`Network.apply`, whose rules are in src/rules.stet)
 - Every event but `report` and `statement` gives the answer and makes the change that R1 to R7, R9 to R11 and R14 say, and leaves all other records, payments, amounts, messages, links and crashes alone. So after `merged`, the receiver holds what it held before and every record and payment that the sender had at `send`, and no other.
-- Only a treasurer that is up can pay. The payment has the next number, covers exactly the credits that its report has as the stall's and unpaid, and is for their sum. It's refused as `nothing` just if there are none, and as `stale` just if one of their vouchers has been paid already. Writing out its list of vouchers is only tested.
-- An event that fails, or answers `down` or `blocked`, changes nothing. A refused `pay` changes at most two caches, which are proved never to change an answer.
+- Only a treasurer that is up can pay. The payment has the next number, covers exactly the credits that its report has as the stall's and unpaid, and is for their sum. It's refused as `nothing` exactly when there are no such credits, and as `stale` exactly when one of their vouchers has been paid already.
+- An event that fails, is refused, or answers `down` or `blocked`, changes nothing that a later answer could show.
 - An event fails as `unknown` or `duplicate` exactly when the spec says so. `unknown` wins, and both win over `down`.
 - `report` and `statement` change nothing. They answer `down` on a node that is down, and otherwise use that node's records and payments.
 
-**A report's lines** (src/report.stet). There's one for each voucher, whose contents are only tested, then an `owed` line for exactly the nodes with unpaid credits, a `paid` line for exactly those with paid credits, each in name order, and then the total. Each amount is the sum of that node's own such credits, which is never 0, and the amounts add up to the total (P8).
+**A report's lines** (src/report.stet). Each voucher has one line, though what that line says is only tested. Then exactly the nodes with unpaid credits have an `owed` line, and exactly those with paid credits have a `paid` line, in name order. Each amount is the sum of those credits of that node, and is never 0. The amounts add up to the total on the last line (P8).
 
 **A statement's lines** (src/account.stet, whose rules are in src/account_rules.stet). There's one for each of the stall's records that the node holds, in stamp order. Each says `paid`, `owed` or `flagged for` by the rule that reconcile is proved to follow, with the right amount, number and ID. The balance is what the node's report owes the stall.
 
@@ -91,7 +91,7 @@ Random runs are compared with a plain model of the spec, in src/model.tests. The
 - That a `payment` answer lists all the vouchers that the payment covered, in order.
 - Printing the answers, a failure's word and line number, and which exit code goes with it.
 
-For size, test/large.sh runs 1.8 million events, an upload of 200,000 records, 200,000 payments, one payment for 200,000 vouchers, and 20,000 stalls that all take one voucher, or that are each paid and ask for a statement. It also runs 200,000 handovers, and 200,000 stale refusals of one stall. Such a refusal rereads the stall's unsettled records only if the credit that caused the last one is no longer owed.
+For size, test/large.sh runs 1.8 million events, an upload of 200,000 records, 200,000 payments, one payment for 200,000 vouchers, and 20,000 stalls that all take one voucher, or that are each paid and ask for a statement. It also runs 200,000 handovers, and 200,000 stale refusals of one stall. Stale refusals can still be slow if each is caused by a different voucher: 80,000 of those took over four minutes (REVIEWS.md).
 
 ## What's checked at run time
 Stamps and the line number fit in 64 bits. Breaking either would take 2^63 lines of input. Reconcile also checks that it finds a voucher's paid record, though its callers are proved to pass it. Running out of memory isn't ruled out.
