@@ -1,8 +1,7 @@
 # Notes
 
 ## Open questions about the spec
-- **Is `refused stale` what the owner wants?** A new treasurer pays from its own report, which may still owe a voucher that an earlier treasurer paid. Paying it would break rule 10, so just that `pay` is refused (R10). The handover and every other payment go ahead. To tell, the program looks at all payments made, as it does for the next number. Real offices would need something that they share for both, such as the bank's list.
-- **What if a payment is lost for good,** because the only node that knew it never restarts? A stall that the new treasurer's report owes for one of its vouchers then stays refused, for its other vouchers too, because of rule 12. Paying it the rest would need a new rule from the owner.
+None.
 
 ## Rules that must always hold
 1. A stall takes a voucher exactly when it was issued and the stall knows of no earlier use. A refusal changes nothing, and payments make no difference to the answer. (P1, R11)
@@ -16,9 +15,10 @@
 9. Exit codes 0 and 2 mean that no answer was lost or cut short. (Failures)
 10. No voucher is ever paid twice, to one stall or to two, whatever the network does and whoever is treasurer. (P6)
 11. Once a node knows a payment, it never loses or changes it, and those credits never move there. (P7)
-12. Only the treasurer pays, so at any moment one node at most may. A payment is exactly what its report owed the stall, and has the next number, whoever made the last one. (R9, R10, P9)
+12. Only the treasurer pays, so at any moment one node at most may. A payment covers exactly the vouchers that its report owes the stall and that nobody has paid, and has the next number, whoever made the last one. (R9, R10, P9, P11)
 13. A statement agrees with the same node's report. (R13)
 14. Only a handover replaces the treasurer, and it changes no node's report or statements. (R14, P10)
+15. A payment that the treasurer doesn't know holds up no voucher but its own, and `pay` teaches the treasurer nothing of it. (R10)
 
 ## Other rules that a user would notice
 - After a handover, a node may know a payment and not an earlier one, so the numbers in its report can have gaps.

@@ -193,12 +193,13 @@ fn Model.pay(edit self, node: Str, stall: Str) -> Text {
 
   unheard_of = @payments_made.filter(payment => not @known[node].has(payment))
   paid_elsewhere = unheard_of.flat_map(payment => payment.1.map(use => use.2))
-  if owed.any(use => paid_elsewhere.has(use.2)) { return "refused stale" }
+  rest = owed.filter(use => not paid_elsewhere.has(use.2))
+  if rest.is_empty() { return "refused stale" }
 
   number = @payments_made.size + 1
-  @payments_made.push((number, owed))
-  @known[node].push((number, owed))
-  "payment {number} {@value(owed)} " + owed.map(use => use.2).join(",")
+  @payments_made.push((number, rest))
+  @known[node].push((number, rest))
+  "payment {number} {@value(rest)} " + rest.map(use => use.2).join(",")
 }
 
 fn Model.statement(self, node: Str, stall: Str) -> Text {

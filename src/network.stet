@@ -2,8 +2,8 @@
 part rules, promises
 
 import ./account {
-  are_unpaid_credits, is_unpaid_credit, statement_ignores_order, statement_text, total_cents,
-  unpaid_credits, value_of,
+  are_payable_credits, are_unpaid_credits, is_unpaid_credit, owes_anything, statement_ignores_order,
+  statement_text, total_cents, unpaid_credits, value_of,
 }
 import ./events { Event, Failure }
 import ./ledger { Ledger }
@@ -199,9 +199,11 @@ pub type Network {
 
 spec fn is_settled(record: Record, node: Node, payments: Payments) -> Bool {
   (payments.payouts.get(record.voucher) is some(payout) and node.payment_numbers.has(payout.number))
-    or any other in node.ledger.records {
-      other.voucher == record.voucher and outranks(other, record)
-    }
+    or is_outranked(record, node.ledger)
+}
+
+spec fn is_outranked(record: Record, ledger: Ledger) -> Bool {
+  any other in ledger.records { other.voucher == record.voucher and outranks(other, record) }
 }
 
 pub fn Network.new(node_names: [Text]) -> Network {
@@ -445,6 +447,16 @@ fn Network.hand_over(edit self, index: NodeIndex) -> Text {
 fn Network.pay(edit self, index: NodeIndex, stall: NodeIndex) -> Text {
   require index < @nodes.size, stall < @nodes.size
   claim follows_pay(old self, self, (old @nodes)[index].name, (old @nodes)[stall].name, result)
+
+  // No money is held back. Once the treasurer has tried to pay a stall, each of that stall's sales
+  // that it holds has had its voucher paid, unless another use of the voucher came first.
+  claim if @treasurer == index and not @nodes[index].is_down {
+    every sale in @nodes[index].ledger.records {
+      sale.node != @nodes[stall].name
+        or @payments.payouts.has(sale.voucher)
+        or is_outranked(sale, @nodes[index].ledger)
+    }
+  }
 
   if @nodes[index].is_down { return "down" }
   if @treasurer != index { return "refused unauthorized" }

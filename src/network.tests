@@ -188,6 +188,57 @@ test "P10: a handover changes no node's report or statements" (seed: u32) {
   }
 }
 
+// Returns the vouchers that the node's statement has as owed to the stall, in name order.
+fn Network.owed_vouchers(edit self, node: Str, stall: Str) -> List<Text> {
+  var owed = List<Text>()
+  for line in @answer("statement {node} {stall}").lines() {
+    if line.words().list()[..] is [_, voucher, _, "owed"] { owed.push(voucher) }
+  }
+
+  owed.sorted()
+}
+
+// Checks each `pay` of a random day against the treasurer's own statement and the earlier answers.
+// Returns how many payments left a voucher out.
+fn expect_exact_payments(seed: u32) -> Int {
+  var rng = random.new(seed), network = Network(node_names), paid = Set<Text>(), partial = 0
+  for line in random_lines(edit rng) {
+    ["pay", node, stall] = line.words().list()[..] else {
+      _ = network.answer(line)
+      continue
+    }
+
+    owed = network.owed_vouchers(node, stall)
+    answer = network.answer(line)
+    if answer is "down" | "refused unauthorized" { continue }
+
+    left_out = owed.filter(voucher => paid.has(voucher))
+    due = owed.filter(voucher => not paid.has(voucher))
+    expect network.owed_vouchers(node, stall) == left_out
+    if due.is_empty() {
+      expect answer == if owed.is_empty() { "refused nothing" } else { "refused stale" }
+      continue
+    }
+
+    expect answer.starts_with("payment ") and answer.ends_with(" " + due.join(","))
+    paid.extend(due)
+    if not left_out.is_empty() { partial += 1 }
+  }
+
+  partial
+}
+
+test "P11: a payment covers what's owed and unpaid, and the rest stays owed" (seed: u32) {
+  _ = expect_exact_payments(seed)
+}
+
+test "random days have payments that leave a voucher out" {
+  var partial = 0
+  for seed in 0..50 { partial += expect_exact_payments(u32(seed)) }
+
+  expect partial >= 10
+}
+
 test "random days have stale refusals, and treasurers that pay while they lack a payment" {
   var stale = 0, paid_while_lacking = 0
   for seed in 0..50 {

@@ -156,7 +156,7 @@ spec fn follows_handover(was: Network, now: Network, node: Str, answer: Str) -> 
   answer == "ok" and follows_treasurer(was, now, node)
 }
 
-// R10: the treasurer pays all of the stall's unpaid credits and no others, and only it knows that.
+// R10 and P11: the treasurer pays exactly the stall's payable credits, and only it knows that.
 spec fn follows_pay(was: Network, now: Network, node: Str, stall: Str, answer: Str) -> Bool {
   index = was.node_indexes.get(node) else return false
   if was.nodes[index].is_down { return answer == "down" and identical(now, was) }
@@ -167,12 +167,20 @@ spec fn follows_pay(was: Network, now: Network, node: Str, stall: Str, answer: S
   held = was.nodes[index].ledger.records.keys()
   known = KnownPayments { all: was.payments, numbers: was.nodes[index].payment_numbers }
   any credits: List<Record> {
-    are_unpaid_credits(credits, stall, held, known) and pays(was, now, index, credits, answer)
+    are_payable_credits(credits, stall, held, known)
+      and pays(was, now, index, credits, owes_anything(stall, held, known), answer)
   }
 }
 
 // Leaves out `settled_counts` and `stale_credits`, which are caches with claims of their own.
-spec fn pays(was: Network, now: Network, payer: NodeIndex, credits: [Record], answer: Str) -> Bool {
+spec fn pays(
+  was: Network,
+  now: Network,
+  payer: NodeIndex,
+  credits: [Record],
+  owes_stall: Bool,
+  answer: Str,
+) -> Bool {
   unchanged = Network {
     ..was,
     settled_counts: now.settled_counts,
@@ -180,11 +188,8 @@ spec fn pays(was: Network, now: Network, payer: NodeIndex, credits: [Record], an
   }
 
   if credits.is_empty() {
-    return answer == "refused nothing" and identical(now, unchanged)
-  }
-
-  if any credit in credits { was.payments.payouts.has(credit.voucher) } {
-    return answer == "refused stale" and identical(now, unchanged)
+    refusal = if owes_stall { "refused stale" } else { "refused nothing" }
+    return answer == refusal and identical(now, unchanged)
   }
 
   number = now.payments.count
