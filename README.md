@@ -45,9 +45,17 @@ Their answers are:
 | Answer | Why | What to do |
 |-|-|-|
 | `refused vacant`, to `handover` | No treasurer has been named. | Name one with `treasurer NODE`. |
-| `refused stale`, to `pay` | The treasurer's report owes the stall for a voucher that an earlier treasurer has paid, to this stall or another, and that payment hasn't reached it. | Get it the payment, and `pay` again. Send it a message from the earlier treasurer, or from any node that has heard from that one since it paid, and deliver it, after any `restart` or `heal` that's needed. If there were several earlier treasurers, you may need one from each. |
+| `refused stale`, to `pay` | Every voucher that the treasurer's report owes the stall has been paid by an earlier treasurer, to this stall or another, and those payments haven't reached it. | There's nothing to pay. To bring the treasurer's books up to date, send it a message from the earlier treasurer, or from any node that has heard from that one since it paid, and deliver it, after any `restart` or `heal` that's needed. If there were several earlier treasurers, you may need one from each. |
 
-A stale refusal pays the stall nothing, even for its other vouchers, and it lasts until the payment arrives, or a late record moves that voucher's credit to another stall. If the only node that knows the payment never restarts, the stall may never be paid again. Stalls that aren't owed for such a voucher are paid as usual.
+**A payment can be less than the report owes.** `pay` leaves out each voucher that has already been paid, to any stall, by a payment that the treasurer doesn't know. It pays all the rest in one ordinary payment, so a lost payment never holds up a stall's other money.
+
+The treasurer learns nothing of the earlier payment by this. Its report and statements go on showing a left-out voucher as `owed`, and counting it in the stall's balance, until that payment arrives or a late record moves the credit to another stall. If the only node that knows the payment never restarts, that may be for good. **Whatever a statement still shows as `owed` straight after a payment to that stall, or `refused stale`, has been paid already, so don't pay it by hand.**
+
+For example, `old` pays stall `a` for the 1-cent `v`, and crashes before telling anyone. `new` takes over, and `a` uploads `v` and the 1000000-cent `w`. `pay new a` answers `payment 2 1000000 w`, and `statement new a` then prints:
+
+    a:1 v 1 owed
+    a:2 w 1000000 paid 2
+    balance 1
 
 ## What's proved
 The proofs cover the work between reading a line's fields and printing its answer. Reading and printing are only tested, as the next section says. P1 and R1 and so on are the promises and rules in SPEC.md.

@@ -72,6 +72,29 @@ pub fn unpaid_credits(
   unpaid.sorted_by(credit => credit.voucher[..])
 }
 
+// Returns what the node's report owes the stall and nobody has paid, in the order of the vouchers'
+// names (R10). The caller knows that none of that is among the ledger's first `start` records.
+pub fn payable_credits(
+  ledger: Ledger,
+  known: KnownPayments,
+  stall: Str,
+  start: Size,
+) -> List<Record> {
+  require start <= ledger.records.size
+  proved require every record in ledger.records.keys()[..start] {
+    record.node != stall or not is_payable(record, ledger.records.keys(), known)
+  }
+
+  claim result.size <= ledger.records.size
+  claim are_payable_credits(result, stall, ledger.records.keys(), known)
+
+  var credits = only_unpaid(ledger.sales_of(stall, start), ledger, known)
+
+  // An earlier treasurer may have paid some of these, by payments that haven't reached this node.
+  credits.retain(credit => not known.all.payouts.has(credit.voucher))
+  credits.sorted_by(credit => credit.voucher[..])
+}
+
 fn only_unpaid(sales: [Record], ledger: Ledger, known: KnownPayments) -> List<Record> {
   proved require every sale in sales { ledger.records.has(sale) }
   claim result == sales.filter(sale => is_owed(sale, ledger.records.keys(), known))

@@ -275,13 +275,14 @@ test "a new treasurer is refused a voucher that was paid, until the payment reac
     ("accept a w", "accepted a:2"),
     ("send m2 a new", "sent 2"),
     ("deliver m2", "merged 2"),
+    ("pay new a", "payment 2 300 w"),
     ("pay new a", "refused stale"),
     ("pay new a", "refused stale"),
-    ("statement new a", "a:1 v 500 owed\na:2 w 300 owed\nbalance 800"),
+    ("statement new a", "a:1 v 500 owed\na:2 w 300 paid 2\nbalance 500"),
     ("restart old", "ok"),
     ("send m3 old new", "sent 1 payments 1"),
     ("deliver m3", "merged 0 payments 1"),
-    ("pay new a", "payment 2 300 w"),
+    ("pay new a", "refused nothing"),
   ])
 }
 

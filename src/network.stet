@@ -2,8 +2,8 @@
 part rules, promises
 
 import ./account {
-  are_payable_credits, are_unpaid_credits, is_unpaid_credit, owes_anything, statement_ignores_order,
-  statement_text, total_cents, unpaid_credits, value_of,
+  are_payable_credits, are_unpaid_credits, is_unpaid_credit, owes_anything, payable_credits,
+  statement_ignores_order, statement_text, total_cents, unpaid_credits, value_of,
 }
 import ./events { Event, Failure }
 import ./ledger { Ledger }
@@ -57,9 +57,13 @@ pub type Network {
   // receiver still has all of that, so a delivery only has to look at what comes after it.
   delivered_counts: Map<(NodeIndex, NodeIndex), Delivered> = Map(),
 
-  // For a payer and a stall, how many records the payer held when it last settled with the stall.
-  // Each of the stall's was then paid or flagged there, and so will never be owed. Its next `pay`
-  // only has to look at the later ones.
+  // For a payer and a stall, how many records the payer held when it last tried to pay the stall.
+  // Each of the stall's was then flagged there or paid by someone, and so can never be paid. The
+  // next payment only has to look at the later ones.
+  paid_up_counts: Map<(NodeIndex, NodeIndex), Size> = Map(),
+
+  // For a payer and a stall, how many of the payer's first records can never be owed to the stall.
+  // A refusal only has to look at the later ones. This count can't pass a voucher that's left out.
   settled_counts: Map<(NodeIndex, NodeIndex), Size> = Map(),
 
   // For a payer and a stall, a credit that last made `pay` refuse as stale. While the payer still
@@ -146,7 +150,17 @@ pub type Network {
       }
   }
 
-  // A payment only skips records that can never be owed.
+  // A payment only skips records that can never be paid.
+  claim every (payer, stall), count in @paid_up_counts {
+    payer < @nodes.size
+      and stall < @nodes.size
+      and count <= @nodes[payer].ledger.records.size
+      and every record in @nodes[payer].ledger.records.keys()[..count] {
+        record.node != @nodes[stall].name or is_paid_up(record, @nodes[payer], @payments)
+      }
+  }
+
+  // A refusal only skips records that can never be owed.
   claim every (payer, stall), count in @settled_counts {
     payer < @nodes.size
       and stall < @nodes.size
@@ -196,6 +210,10 @@ pub type Network {
       was.payment_numbers.keys().is_prefix_of(@nodes[index].payment_numbers.keys())
     }
   }
+
+spec fn is_paid_up(record: Record, node: Node, payments: Payments) -> Bool {
+  payments.payouts.has(record.voucher) or is_outranked(record, node.ledger)
+}
 
 spec fn is_settled(record: Record, node: Node, payments: Payments) -> Bool {
   (payments.payouts.get(record.voucher) is some(payout) and node.payment_numbers.has(payout.number))
@@ -460,30 +478,49 @@ fn Network.pay(edit self, index: NodeIndex, stall: NodeIndex) -> Text {
 
   if @nodes[index].is_down { return "down" }
   if @treasurer != index { return "refused unauthorized" }
-  if @is_still_stale(index, stall) {
-    // The full search would have found the remembered credit too.
-    prove if @owed_to(index, stall) returns owed {
-      any credit in owed { @payments.payouts.has(credit.voucher) }
-    }
 
-    return "refused stale"
-  }
-
-  credits = @owed_to(index, stall)
+  credits = @payable_to(index, stall)
   if credits.is_empty() {
-    @mark_settled(index, stall)
-    return "refused nothing"
-  }
-
-  // An earlier treasurer may have paid one of these, by a payment that hasn't reached this node.
-  if @payments.last_paid_of(credits) is some(credit) {
-    @stale_credits[(index, stall)] = credit
-    return "refused stale"
+    @mark_paid_up(index, stall)
+    return if @still_owes(index, stall) { "refused stale" } else { "refused nothing" }
   }
 
   @store_payment(index, credits)
-  @mark_settled(index, stall)
+  @mark_paid_up(index, stall)
   "payment {@payments.count} {total_cents(credits, @issued)} {voucher_list(credits)}"
+}
+
+fn Network.payable_to(self, treasurer: NodeIndex, stall: NodeIndex) -> List<Record> {
+  require treasurer < @nodes.size, stall < @nodes.size
+  spec held = @nodes[treasurer].ledger.records
+  claim result.size <= max_vouchers
+  claim are_payable_credits(result, @nodes[stall].name, held.keys(), @known_at(treasurer))
+  claim every credit in result {
+    held.has(credit) and @issued.has(credit.voucher) and not @payments.payouts.has(credit.voucher)
+  }
+
+  // Once these are paid, the stall can never be paid for any of the records that are held now.
+  claim every record in held {
+    record.node != @nodes[stall].name
+      or result.has(record)
+      or is_paid_up(record, @nodes[treasurer], @payments)
+  }
+
+  start = @paid_up_counts.get((treasurer, stall)) else 0
+  payable_credits(@nodes[treasurer].ledger, @known_at(treasurer), @nodes[stall].name, start)
+}
+
+fn Network.still_owes(edit self, treasurer: NodeIndex, stall: NodeIndex) -> Bool {
+  require treasurer < @nodes.size, stall < @nodes.size
+
+  if @is_still_stale(treasurer, stall) { return true }
+  if @payments.last_paid_of(@owed_to(treasurer, stall)) is some(credit) {
+    @stale_credits[(treasurer, stall)] = credit
+    return true
+  }
+
+  @settled_counts[(treasurer, stall)] = @nodes[treasurer].ledger.records.size
+  false
 }
 
 fn Network.is_still_stale(self, treasurer: NodeIndex, stall: NodeIndex) -> Bool {
@@ -496,16 +533,7 @@ fn Network.is_still_stale(self, treasurer: NodeIndex, stall: NodeIndex) -> Bool 
 fn Network.owed_to(self, treasurer: NodeIndex, stall: NodeIndex) -> List<Record> {
   require treasurer < @nodes.size, stall < @nodes.size
   spec held = @nodes[treasurer].ledger.records
-  claim result.size <= max_vouchers
   claim are_unpaid_credits(result, @nodes[stall].name, held.keys(), @known_at(treasurer))
-  claim every credit in result { held.has(credit) and @issued.has(credit.voucher) }
-
-  // Once these are paid, the stall can never be owed for any of the records that are held now.
-  claim every record in held {
-    record.node != @nodes[stall].name
-      or result.has(record)
-      or is_settled(record, @nodes[treasurer], @payments)
-  }
 
   start = @settled_counts.get((treasurer, stall)) else 0
   unpaid_credits(@nodes[treasurer].ledger, @known_at(treasurer), @nodes[stall].name, start)
@@ -532,15 +560,15 @@ fn Network.store_payment(edit self, treasurer: NodeIndex, credits: [Record]) {
   @nodes[treasurer].payment_numbers.add(@payments.count)
 }
 
-fn Network.mark_settled(edit self, treasurer: NodeIndex, stall: NodeIndex) {
+fn Network.mark_paid_up(edit self, treasurer: NodeIndex, stall: NodeIndex) {
   require treasurer < @nodes.size, stall < @nodes.size
   proved require every record in @nodes[treasurer].ledger.records {
-    record.node != @nodes[stall].name or is_settled(record, @nodes[treasurer], @payments)
+    record.node != @nodes[stall].name or is_paid_up(record, @nodes[treasurer], @payments)
   }
 
-  claim identical(self, Network { ..old self, settled_counts: @settled_counts })
+  claim identical(self, Network { ..old self, paid_up_counts: @paid_up_counts })
 
-  @settled_counts[(treasurer, stall)] = @nodes[treasurer].ledger.records.size
+  @paid_up_counts[(treasurer, stall)] = @nodes[treasurer].ledger.records.size
 }
 
 fn voucher_list(credits: [Record]) -> Text { credits.map(credit => credit.voucher).join(",") }

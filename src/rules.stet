@@ -172,7 +172,7 @@ spec fn follows_pay(was: Network, now: Network, node: Str, stall: Str, answer: S
   }
 }
 
-// Leaves out `settled_counts` and `stale_credits`, which are caches with claims of their own.
+// Leaves out the caches, which have claims of their own.
 spec fn pays(
   was: Network,
   now: Network,
@@ -183,6 +183,7 @@ spec fn pays(
 ) -> Bool {
   unchanged = Network {
     ..was,
+    paid_up_counts: now.paid_up_counts,
     settled_counts: now.settled_counts,
     stale_credits: now.stale_credits,
   }

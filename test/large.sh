@@ -98,15 +98,16 @@ awk 'BEGIN {
     to = i % 2 ? "x" : "y"
     from = i % 2 ? "y" : "x"
     print "issue v" i " 7\naccept a v" i "\nsend a" i " a " to "\ndeliver a" i
-    print "handover " to "\npay " to " a"
+    print "handover " to "\npay " to " a\npay " to " a"
     print "send m" i " " from " " to "\ndeliver m" i "\npay " to " a"
   }
 }' | timeout 60 "$PROGRAM" a x y > out
 seq 200000 | sed 's/.*/payment & 7 v&/' > expected
 grep '^payment' out | cmp expected -
 [ "$(grep -c '^refused stale$' out)" = 199999 ]
+[ "$(grep -c '^refused nothing$' out)" = 200001 ]
 
-# A stall is refused after each sale, while the old treasurer's payments trickle in.
+# A stall is paid for each new sale and then refused, while the old treasurer's payments trickle in.
 awk 'BEGIN {
   print "treasurer old"
   for (i = 1; i <= 200000; i++) {
@@ -116,16 +117,28 @@ awk 'BEGIN {
   print "handover new"
   for (i = 1; i <= 200000; i++) {
     print "issue w" i " 7\naccept a w" i "\nsend b" i " a new\ndeliver b" i
-    print "pay new a\ndeliver m" i
+    print "pay new a\npay new a\ndeliver m" i
   }
   print "pay new a"
 }' | timeout 60 "$PROGRAM" a old new > out
 [ "$(grep -c '^refused stale$' out)" = 200000 ]
-{
-  printf 'payment 200001 1400000 '
-  seq 200000 | LC_ALL=C sort | sed 's/^/w/' | paste -sd, -
-} > expected
-tail -n 1 out | cmp expected -
+seq 200000 | awk '{ print "payment " (200000 + $1) " 7 w" $1 }' > expected
+grep '^payment' out | tail -n +200001 | cmp expected -
+[ "$(tail -n 1 out)" = "refused nothing" ]
+
+# A stall is paid for each new sale, while all the vouchers of a lost payment stay left out.
+awk 'BEGIN {
+  print "treasurer old"
+  for (i = 1; i <= 200000; i++) print "issue v" i " 7\naccept a v" i
+  print "send all a old\ndeliver all\npay old a\ncrash old\nhandover new"
+  for (i = 1; i <= 200000; i++) {
+    print "issue w" i " 7\naccept a w" i "\nsend b" i " a new\ndeliver b" i "\npay new a"
+  }
+  print "pay new a"
+}' | timeout 60 "$PROGRAM" a old new > out
+seq 200000 | awk '{ print "payment " (1 + $1) " 7 w" $1 }' > expected
+grep '^payment' out | tail -n +2 | cmp expected -
+[ "$(tail -n 1 out)" = "refused stale" ]
 
 # A line may be any length.
 awk 'BEGIN { printf "report"; for (i = 0; i < 1000000; i++) printf "          "; print "a" }' |
