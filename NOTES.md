@@ -19,13 +19,15 @@ None.
 13. A statement agrees with the same node's report. (R13)
 14. Only a handover replaces the treasurer, and it changes no node's report or statements. (R14, P10)
 15. A payment that the treasurer doesn't know holds up no voucher but its own, and `pay` teaches the treasurer nothing of it. (R10)
+16. Once the input file is seen to have grown, its cut-off line is never carried out. (P12)
 
 ## Other rules that a user would notice
 - After a handover, a node may know a payment and not an earlier one, so the numbers in its report can have gaps.
 - Only a space separates fields, and only LF ends a line. A tab, a CR or a byte-order mark is part of a field, so a file with CR LF endings fails.
 - There are no options. `--help` and `--` are valid node names.
 - The arguments are judged together, so a bad name is `malformed` even if a repeated one comes before it.
-- If standard input is a file, it's read up to the size that it had at the start, so events that are appended during the run are ignored. A file that shrinks counts as unreadable.
+- A whole line that fails ends the run with exit code 2, even if the input file has grown.
+- An input file that's been partly read already, or is open for writing too, is read like a pipe: it has no starting size, and is read until it ends.
 - If standard input can't be read, the program says why on standard error and exits with 1.
 - If any answer can't be written, as on a full disk, the program says so when the run ends and exits with 101, even if a line failed too. A closed pipe ends it at once, with 141.
 - If memory runs out, the program says so and exits with 102.
