@@ -4,6 +4,7 @@ must only panic explicitly
 import io
 import system { Stdout }
 import ./events { Failure, parse_event, parse_node_names }
+import ./input { Input }
 import ./network { Network }
 
 // The exit code that the runtime itself gives for lost output.
@@ -12,10 +13,8 @@ const answers_lost: u8 = 101
 // Leaves `line_number` at the line that failed, or at 0 if the arguments did.
 fn run(edit line_number: Int) {
   var network = Network(parse_node_names(Env.args().map(argument => "{argument}")))
-  var input = io.stdin()
-
-  // `each_line` would drop a CR or a byte-order mark, and those are malformed.
-  while input.read_until('\n') is some(line) {
+  var lines = Input.open()
+  while lines.next_line() is some(line) {
     line_number += 1
 
     // Bytes that aren't UTF-8 become a character that no field allows.
