@@ -140,6 +140,29 @@ seq 200000 | awk '{ print "payment " (1 + $1) " 7 w" $1 }' > expected
 grep '^payment' out | tail -n +2 | cmp expected -
 [ "$(tail -n 1 out)" = "refused stale" ]
 
+# A new treasurer catches up, and each sale reaches it just ahead of its payment.
+awk 'BEGIN {
+  print "treasurer old"
+  for (i = 1; i <= 200000; i++) {
+    print "issue v" i " 7\naccept a v" i "\nsend a" i " a old\nsend b" i " a new"
+    print "deliver a" i "\npay old a\nsend m" i " old new"
+  }
+  print "handover new"
+  for (i = 1; i <= 200000; i++) print "deliver b" i "\npay new a\ndeliver m" i
+}' | timeout 60 "$PROGRAM" a old new > out
+[ "$(grep -c '^refused stale$' out)" = 200000 ]
+
+# Late records move a stall's paid credits to another, one at a time.
+awk 'BEGIN {
+  print "treasurer old"
+  for (i = 100001; i <= 300000; i++) {
+    print "issue " i " 7\naccept b " i "\naccept a " i "\nsend m" i " a new"
+  }
+  print "send x b old\nsend y b new\ndeliver x\ndeliver y\npay old b\nhandover new"
+  for (i = 100001; i <= 300000; i++) print "pay new b\ndeliver m" i
+}' | timeout 60 "$PROGRAM" a b old new > out
+[ "$(grep -c '^refused stale$' out)" = 200000 ]
+
 # A line may be any length.
 awk 'BEGIN { printf "report"; for (i = 0; i < 1000000; i++) printf "          "; print "a" }' |
   timeout 60 "$PROGRAM" a > out
