@@ -23,6 +23,7 @@ None.
 
 ## Other rules that a user would notice
 - After a handover, a node may know a payment and not an earlier one, so the numbers in its report can have gaps.
+- `pay` doesn't slow down as a stall's sales pile up. 200,000 payments or refusals take seconds, whatever the vouchers' names, however many are left out, and in whatever order the messages arrive.
 - Only a space separates fields, and only LF ends a line. A tab, a CR or a byte-order mark is part of a field, so a file with CR LF endings fails.
 - There are no options. `--help` and `--` are valid node names.
 - The arguments are judged together, so a bad name is `malformed` even if a repeated one comes before it.
