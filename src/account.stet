@@ -23,7 +23,7 @@ fn statement_lines(ledger: Ledger, issued: Issued, known: KnownPayments, stall: 
   claim is_statement(result, stall, ledger.records.keys(), issued, known)
 
   sales = sales_by_stamp(ledger, stall)
-  unpaid = unpaid_credits(ledger, known, stall, start: 0)
+  unpaid = unpaid_credits(ledger, known, stall)
   lines = sales.map(sale => sale_line(sale, ledger, issued, known))
     + ["balance {total_cents(unpaid, issued)}"]
   prove every at, sale in sales {
@@ -52,23 +52,12 @@ fn sale_line(sale: Record, ledger: Ledger, issued: Issued, known: KnownPayments)
   if payout is some(paid) { "{start} paid {paid.number}" } else { "{start} owed" }
 }
 
-// Returns what the node's report owes the stall, in the order of the vouchers' names (R10). The
-// caller knows that it's owed nothing for the ledger's first `start` records.
-pub fn unpaid_credits(
-  ledger: Ledger,
-  known: KnownPayments,
-  stall: Str,
-  start: Size,
-) -> List<Record> {
-  require start <= ledger.records.size
-  proved require every record in ledger.records.keys()[..start] {
-    record.node != stall or not is_owed(record, ledger.records.keys(), known)
-  }
-
+// Returns what the node's report owes the stall, in the order of the vouchers' names.
+fn unpaid_credits(ledger: Ledger, known: KnownPayments, stall: Str) -> List<Record> {
   claim result.size <= ledger.records.size
   claim are_unpaid_credits(result, stall, ledger.records.keys(), known)
 
-  unpaid = only_unpaid(ledger.sales_of(stall, start), ledger, known)
+  unpaid = only_unpaid(ledger.sales_of(stall), ledger, known)
   unpaid.sorted_by(credit => credit.voucher[..])
 }
 
@@ -95,6 +84,26 @@ pub fn payable_credits(
   credits.sorted_by(credit => credit.voucher[..])
 }
 
+// Returns the position of the first record that the node's report owes the stall, or the ledger's
+// size if there's none. The caller knows that it's not among the first `start`.
+pub fn first_owed_position(ledger: Ledger, known: KnownPayments, stall: Str, start: Size) -> Size {
+  require start <= ledger.records.size
+  proved require every record in ledger.records.keys()[..start] {
+    record.node != stall or not is_owed(record, ledger.records.keys(), known)
+  }
+
+  spec held = ledger.records.keys()
+  claim result <= held.size
+  claim (result < held.size) == owes_anything(stall, held, known)
+  claim every record in held[..result] { record.node != stall or not is_owed(record, held, known) }
+
+  for at in ledger.sale_positions(stall, start) {
+    if is_unpaid_credit(ledger.records.key_at(at), ledger, known) { return at }
+  }
+
+  ledger.records.size
+}
+
 fn only_unpaid(sales: [Record], ledger: Ledger, known: KnownPayments) -> List<Record> {
   proved require every sale in sales { ledger.records.has(sale) }
   claim result == sales.filter(sale => is_owed(sale, ledger.records.keys(), known))
@@ -104,7 +113,7 @@ fn only_unpaid(sales: [Record], ledger: Ledger, known: KnownPayments) -> List<Re
   sales.filter(sale => is_unpaid_credit(sale, ledger, known))
 }
 
-pub fn is_unpaid_credit(sale: Record, ledger: Ledger, known: KnownPayments) -> Bool {
+fn is_unpaid_credit(sale: Record, ledger: Ledger, known: KnownPayments) -> Bool {
   proved require ledger.records.has(sale)
   claim result == is_owed(sale, ledger.records.keys(), known)
 

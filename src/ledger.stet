@@ -128,9 +128,23 @@ pub fn Ledger.sales_of(self, stall: Str, start: Size = 0) -> List<Record> {
     result.has(record) == (record.node == stall and @records.keys()[start..].has(record))
   }
 
-  positions = @positions_by_stall.get(stall) else return []
+  positions = @sale_positions(stall, start)
   proof pigeonhole_in_range(positions, at => at, 0, @records.size)
-  positions[positions.partition_point(at => at < start)..].map(at => @records.key_at(at))
+  positions.map(at => @records.key_at(at))
+}
+
+// Returns the positions of the records that this stall accepted, from `start` on. It copies
+// nothing.
+pub fn Ledger.sale_positions(self, stall: Str, start: Size) -> [Size] {
+  claim result.strictly_sorted((a, b) => a < b)
+  claim every at in result {
+    start <= at < @records.size and @records.keys()[at].node == stall
+  }
+
+  claim every at in start..@records.size { @records.keys()[at].node != stall or result.has(at) }
+
+  positions = @positions_by_stall.get(stall) else return []
+  positions[positions.partition_point(at => at < start)..]
 }
 
 // Does nothing if the record is already held.

@@ -2,8 +2,8 @@
 part rules, promises
 
 import ./account {
-  are_payable_credits, are_unpaid_credits, is_unpaid_credit, owes_anything, payable_credits,
-  statement_ignores_order, statement_text, total_cents, unpaid_credits, value_of,
+  are_payable_credits, first_owed_position, owes_anything, payable_credits, statement_ignores_order,
+  statement_text, total_cents, value_of,
 }
 import ./events { Event, Failure }
 import ./ledger { Ledger }
@@ -65,10 +65,6 @@ pub type Network {
   // For a payer and a stall, how many of the payer's first records can never be owed to the stall.
   // A refusal only has to look at the later ones. This count can't pass a voucher that's left out.
   settled_counts: Map<(NodeIndex, NodeIndex), Size> = Map(),
-
-  // For a payer and a stall, a credit that last made `pay` refuse as stale. While the payer still
-  // has it as owed, `pay` can refuse again without looking at the stall's other records.
-  stale_credits: Map<(NodeIndex, NodeIndex), Record> = Map(),
 }
   // Names and positions lead to each other, so no two nodes share a name.
   claim every name, index in @node_indexes { index < @nodes.size and @nodes[index].name == name }
@@ -168,15 +164,6 @@ pub type Network {
       and every record in @nodes[payer].ledger.records.keys()[..count] {
         record.node != @nodes[stall].name or is_settled(record, @nodes[payer], @payments)
       }
-  }
-
-  // A remembered credit is one of the stall's records that the payer holds, for a paid voucher.
-  claim every (payer, stall), credit in @stale_credits {
-    payer < @nodes.size
-      and stall < @nodes.size
-      and credit.node == @nodes[stall].name
-      and @nodes[payer].ledger.records.has(credit)
-      and @payments.payouts.has(credit.voucher)
   }
 
   // No event removes a node or a held record (P5), or changes a voucher's amount (R1).
@@ -510,33 +497,21 @@ fn Network.payable_to(self, treasurer: NodeIndex, stall: NodeIndex) -> List<Reco
   payable_credits(@nodes[treasurer].ledger, @known_at(treasurer), @nodes[stall].name, start)
 }
 
+// Each search starts where the last one stopped, so together they pass over each record once.
 fn Network.still_owes(edit self, treasurer: NodeIndex, stall: NodeIndex) -> Bool {
   require treasurer < @nodes.size, stall < @nodes.size
-
-  if @is_still_stale(treasurer, stall) { return true }
-  if @payments.last_paid_of(@owed_to(treasurer, stall)) is some(credit) {
-    @stale_credits[(treasurer, stall)] = credit
-    return true
-  }
-
-  @settled_counts[(treasurer, stall)] = @nodes[treasurer].ledger.records.size
-  false
-}
-
-fn Network.is_still_stale(self, treasurer: NodeIndex, stall: NodeIndex) -> Bool {
-  require treasurer < @nodes.size
-
-  credit = @stale_credits.get((treasurer, stall)) else return false
-  is_unpaid_credit(credit, @nodes[treasurer].ledger, @known_at(treasurer))
-}
-
-fn Network.owed_to(self, treasurer: NodeIndex, stall: NodeIndex) -> List<Record> {
-  require treasurer < @nodes.size, stall < @nodes.size
-  spec held = @nodes[treasurer].ledger.records
-  claim are_unpaid_credits(result, @nodes[stall].name, held.keys(), @known_at(treasurer))
+  claim identical(self, Network { ..old self, settled_counts: @settled_counts })
+  claim result == owes_anything(
+    @nodes[stall].name,
+    @nodes[treasurer].ledger.records.keys(),
+    @known_at(treasurer),
+  )
 
   start = @settled_counts.get((treasurer, stall)) else 0
-  unpaid_credits(@nodes[treasurer].ledger, @known_at(treasurer), @nodes[stall].name, start)
+  ledger = @nodes[treasurer].ledger
+  position = first_owed_position(ledger, @known_at(treasurer), @nodes[stall].name, start)
+  @settled_counts[(treasurer, stall)] = position
+  position < ledger.records.size
 }
 
 fn Network.store_payment(edit self, treasurer: NodeIndex, credits: [Record]) {

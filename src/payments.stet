@@ -24,16 +24,6 @@ pub fn Payments.add(edit self, credits: [Record]) {
   for credit in credits { @payouts[credit.voucher] = Payout { credit, number: @count } }
 }
 
-// Of the credits whose vouchers have been paid, to any stall, returns the one that was paid last.
-// That's the payment that a node is likely to hear of last.
-pub fn Payments.last_paid_of(self, credits: [Record]) -> Record? {
-  claim (result is none) == every credit in credits { not @payouts.has(credit.voucher) }
-  claim if result is some(credit) { credits.has(credit) and @payouts.has(credit.voucher) }
-
-  paid = credits.filter(credit => @payouts.has(credit.voucher))
-  paid.max_by(credit => @payouts[credit.voucher].number)
-}
-
 // `now` has all that `was` had, and one more payment, which covers exactly these credits.
 pub spec fn is_next_payment(was: Payments, now: Payments, credits: [Record]) -> Bool {
   now.count == was.count + 1

@@ -172,7 +172,7 @@ spec fn follows_pay(was: Network, now: Network, node: Str, stall: Str, answer: S
   }
 }
 
-// Leaves out the caches, which have claims of their own.
+// Leaves out `paid_up_counts` and `settled_counts`, which are caches with claims of their own.
 spec fn pays(
   was: Network,
   now: Network,
@@ -185,7 +185,6 @@ spec fn pays(
     ..was,
     paid_up_counts: now.paid_up_counts,
     settled_counts: now.settled_counts,
-    stale_credits: now.stale_credits,
   }
 
   if credits.is_empty() {
