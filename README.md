@@ -59,6 +59,9 @@ For example, `old` pays stall `a` for the 1-cent `v`, and crashes before telling
     a:2 w 1000000 paid 2
     balance 1
 
+## Memory
+A message carries all of its sender's records, so each stall that hears back from the office holds the whole market's records. Memory then grows as stalls times sales: 500 stalls and 25,000 sales took about 3 GB.
+
 ## What's proved
 The proofs cover the work between reading a line's fields and printing its answer. Reading and printing are only tested, as the next section says. P1 and R1 and so on are the promises and rules in SPEC.md.
 
@@ -78,7 +81,8 @@ The proofs cover the work between reading a line's fields and printing its answe
 
 **Each event** (`Network.apply`, whose rules are in src/rules.stet)
 - Every event but `report` and `statement` gives the answer and makes the change that R1 to R7, R9 to R11 and R14 say, and leaves all other records, payments, amounts, messages, links and crashes alone. So after `merged`, the receiver holds what it held before and every record and payment that the sender had at `send`, and no other.
-- Only a treasurer that is up can pay. The payment has the next number, covers exactly the credits that its report has as the stall's and unpaid, and is for their sum. It's refused as `nothing` exactly when there are no such credits, and as `stale` exactly when one of their vouchers has been paid already.
+- Only a treasurer that is up can pay. The payment has the next number, covers exactly the vouchers that its report owes the stall and that nobody has paid (P11), and is for their sum. It's refused as `nothing` exactly when the report owes the stall nothing, and as `stale` exactly when it owes something and all of that has been paid already. The treasurer learns of no payment but the one that it makes.
+- No money is held back. After that `pay`, each of the stall's sales that the treasurer holds has had its voucher paid, by someone and to some stall, unless it holds another use of the voucher that ranks ahead.
 - An event that fails, is refused, or answers `down` or `blocked`, changes nothing that a later answer could show.
 - An event fails as `unknown` or `duplicate` exactly when the spec says so. `unknown` wins, and both win over `down`.
 - `report` and `statement` change nothing. They answer `down` on a node that is down, and otherwise use that node's records and payments.
@@ -101,7 +105,9 @@ Random runs are compared with a plain model of the spec, in src/model.tests. The
 - That a `payment` answer lists all the vouchers that the payment covered, in order.
 - Printing the answers, a failure's word and line number, and which exit code goes with it.
 
-For size, test/large.sh runs 1.8 million events, an upload of 200,000 records, 200,000 payments, one payment for 200,000 vouchers, and 20,000 stalls that all take one voucher, or that are each paid and ask for a statement. It also runs 200,000 handovers, and 200,000 stale refusals of one stall. Stale refusals can still be slow if each is caused by a different voucher: 80,000 of those took over four minutes (REVIEWS.md).
+For size, test/large.sh runs 1.8 million events, an upload of 200,000 records, 200,000 payments, one payment for 200,000 vouchers, and 20,000 stalls that all take one voucher, or that are each paid and ask for a statement. It also runs 200,000 handovers, 200,000 stale refusals while late payments arrive or late records move credits, and 200,000 payments while 200,000 earlier vouchers stay left out. test/catching_up.sh times `pay` in 48 mixes of voucher names and orders of arrival.
+
+Noticing that the input file has grown or shrunk (P12) is only tested too. test/changing_file.sh cuts its last lines at every byte, and appends to it during the run.
 
 ## What's checked at run time
 Stamps and the line number fit in 64 bits. Breaking either would take 2^63 lines of input. Reconcile also checks that it finds a voucher's paid record, though its callers are proved to pass it. Running out of memory isn't ruled out.

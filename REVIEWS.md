@@ -1,5 +1,7 @@
 # Reviews
 
+Both reviews' slow cases of `pay` have since been fixed, and the owner has settled their four questions. SPEC.md and README.md have the answers.
+
 ## 2027-01-06, second review of the same code (e736947)
 I found a second way into the slow `pay` of the review below, which is still open. I saw no other bug.
 
