@@ -39,7 +39,7 @@ Their answers are:
     a:1 v 500 paid 1
     balance 0
 
-**Finish writing an input file before you run it.** If the file has grown by the time the program reaches its starting size, it counts as unreadable, as one that shrinks does. The program answers the lines whose LF lies within that size, carries out nothing after them, says why on standard error and exits 1. A half-written line can't be noticed if the file hasn't grown by then, because the last LF is optional in an unchanged file, as it is in a pipe. So a writer that has paused after `pay office s1`, on its way to `s12`, still gets `s1` paid.
+**Finish writing an input file before you run it.** If the file has grown by the time the program reaches its starting size, it counts as unreadable, as one that shrinks does. The program answers the lines whose LF lies within that size, carries out nothing after them, says why on standard error and exits 1. A half-written line can't be noticed if the file hasn't grown by then, because the last LF is optional in an unchanged file, as it is in a pipe. So a writer that has paused after `pay office s1`, on its way to `s12`, still gets `s1` paid. A file that has been partly read already, or is open for writing too, is read like a pipe, to its end, so a change in its size goes unnoticed.
 
 ## Changing the treasurer
 `handover NODE` makes NODE the treasurer at once, even if it or the old treasurer is down or split off. It moves no records or payments. So if you can, first send a message from the old treasurer to the new one, and deliver it.
