@@ -1,5 +1,5 @@
-// The simulated nodes, and the answer to each event.
-part rules, promises
+// The simulated network: its state, what always holds of it, and which code answers each event.
+part syncing, paying, rules, promises
 
 import ./account {
   are_payable_credits, first_owed_position, owes_anything, payable_credits, statement_ignores_order,
@@ -23,26 +23,6 @@ type Node {
 
 // A node's position among the arguments.
 type NodeIndex = Size
-
-// A link works both ways, so it's named by its two ends in ascending order.
-type Link = (NodeIndex, NodeIndex)
-
-fn link_between(one: NodeIndex, other: NodeIndex) -> Link { (min(one, other), max(one, other)) }
-
-// Stands for the sender's first `count` records and first `payment_count` payments. Both only grow
-// at their end, so those never change, and needn't be copied. `records` and `payment_numbers` are
-// the copies that R4 and R11 speak of, which only proofs keep.
-type Message {
-  from: NodeIndex,
-  to: NodeIndex,
-  count: Size,
-  payment_count: Size,
-  records: ProofOnly<List<Record>>,
-  payment_numbers: ProofOnly<List<Int>>,
-}
-
-// How many of a sender's first records and payments a receiver is known to have.
-type Delivered { count: Size = 0, payment_count: Size = 0 }
 
 pub type Network {
   nodes: List<Node> = [],
@@ -198,19 +178,6 @@ pub type Network {
     }
   }
 
-spec fn is_paid_up(record: Record, node: Node, payments: Payments) -> Bool {
-  payments.payouts.has(record.voucher) or is_outranked(record, node.ledger)
-}
-
-spec fn is_settled(record: Record, node: Node, payments: Payments) -> Bool {
-  (payments.payouts.get(record.voucher) is some(payout) and node.payment_numbers.has(payout.number))
-    or is_outranked(record, node.ledger)
-}
-
-spec fn is_outranked(record: Record, ledger: Ledger) -> Bool {
-  any other in ledger.records { other.voucher == record.voucher and outranks(other, record) }
-}
-
 pub fn Network.new(node_names: [Text]) -> Network {
   claim fails == not node_names.all_distinct(name => name)
   claim if fails { fails Failure.duplicate }
@@ -324,97 +291,6 @@ fn Network.accept(edit self, index: NodeIndex, voucher: Str) -> Text {
   }
 }
 
-fn Network.send(edit self, name: Str, from: NodeIndex, to: NodeIndex) -> Text {
-  require from < @nodes.size, to < @nodes.size
-
-  if @messages.has(name) { fail Failure.duplicate }
-  if @nodes[from].is_down { return "down" }
-
-  held = @nodes[from].ledger.records
-  known = @nodes[from].payment_numbers
-  @messages[name] = Message {
-    from,
-    to,
-    count: held.size,
-    payment_count: known.size,
-    records: proof_only(held.keys()),
-    payment_numbers: proof_only(known.keys()),
-  }
-
-  "sent {held.size}{payments_suffix(known.size)}"
-}
-
-fn payments_suffix(count: Int) -> Text {
-  if count == 0 { "" } else { " payments {count}" }
-}
-
-fn Network.deliver(edit self, name: Str) -> Text {
-  claim if succeeds { follows_deliver(old self, self, name, result) }
-
-  message = @messages.get(name) else fail Failure.unknown
-  if @nodes[message.to].is_down { return "down" }
-  if @cut_links.has(link_between(message.from, message.to)) { return "blocked" }
-
-  edit delivered = @delivered_counts.get_or_insert((message.from, message.to), Delivered {})
-  start = min(delivered.count, message.count)
-  incoming = @nodes[message.from].ledger.records_between(start, message.count)
-  payment_start = min(delivered.payment_count, message.payment_count)
-  incoming_payments = @nodes[message.from].payments_between(payment_start, message.payment_count)
-
-  // The slice has all that the receiver lacks of the message, and nothing else.
-  prove every record in message.records {
-    @nodes[message.to].ledger.records.has(record) or incoming.has(record)
-  }
-
-  // The receiver already holds any of its own records that come back to it.
-  prove every record in incoming {
-    record.node != @nodes[message.to].name or @nodes[message.to].ledger.records.has(record)
-  }
-
-  delivered.count = max(delivered.count, message.count)
-  delivered.payment_count = max(delivered.payment_count, message.payment_count)
-
-  edit receiver = @nodes[message.to]
-  added = receiver.ledger.merge(incoming)
-  learned = learn_payments(edit receiver.payment_numbers, incoming_payments)
-  "merged {added}{payments_suffix(learned)}"
-}
-
-// Returns the numbers at these positions in the order that the node learned of them.
-fn Node.payments_between(self, start: Size, end: Size) -> List<Int> {
-  require start <= end <= @payment_numbers.size
-  claim result == @payment_numbers.keys()[start..end]
-
-  List.filled_by(end - start, offset => @payment_numbers.key_at(start + offset))
-}
-
-// Adds the incoming numbers that aren't known yet, and returns how many that was (R11).
-fn learn_payments(edit known: Set<Int>, incoming: [Int]) -> Int {
-  claim every number: Int {
-    known.has(number) == ((old known).has(number) or incoming.has(number))
-  }
-
-  claim (old known).keys().is_prefix_of(known.keys())
-  claim result == known.size - (old known).size
-
-  size_before = known.size
-  known.reserve(incoming.size)
-  for number in incoming { known.add(number) }
-
-  known.size - size_before
-}
-
-fn Network.split(edit self, one: NodeIndex, other: NodeIndex) -> Text {
-  if one != other { @cut_links.add(link_between(one, other)) }
-
-  "ok"
-}
-
-fn Network.heal(edit self, one: NodeIndex, other: NodeIndex) -> Text {
-  @cut_links.swap_remove(link_between(one, other))
-  "ok"
-}
-
 fn Network.set_down(edit self, index: NodeIndex, is_down: Bool) -> Text {
   require index < @nodes.size
 
@@ -430,123 +306,6 @@ fn Network.report(self, index: NodeIndex) -> Text {
 
   report_text(reconcile(node.ledger.records.keys(), @issued, @known_at(index)))
 }
-
-fn Network.name_treasurer(edit self, index: NodeIndex) -> Text {
-  require index < @nodes.size
-
-  if @treasurer is not none { fail Failure.duplicate }
-
-  @treasurer = index
-  "ok"
-}
-
-fn Network.hand_over(edit self, index: NodeIndex) -> Text {
-  require index < @nodes.size
-
-  if @treasurer is none { return "refused vacant" }
-
-  @treasurer = index
-  "ok"
-}
-
-fn Network.pay(edit self, index: NodeIndex, stall: NodeIndex) -> Text {
-  require index < @nodes.size, stall < @nodes.size
-  claim follows_pay(old self, self, (old @nodes)[index].name, (old @nodes)[stall].name, result)
-
-  // No money is held back. Once the treasurer has tried to pay a stall, each of that stall's sales
-  // that it holds has had its voucher paid, unless another use of the voucher came first.
-  claim if @treasurer == index and not @nodes[index].is_down {
-    every sale in @nodes[index].ledger.records {
-      sale.node != @nodes[stall].name
-        or @payments.payouts.has(sale.voucher)
-        or is_outranked(sale, @nodes[index].ledger)
-    }
-  }
-
-  if @nodes[index].is_down { return "down" }
-  if @treasurer != index { return "refused unauthorized" }
-
-  credits = @payable_to(index, stall)
-  if credits.is_empty() {
-    @mark_paid_up(index, stall)
-    return if @still_owes(index, stall) { "refused stale" } else { "refused nothing" }
-  }
-
-  @store_payment(index, credits)
-  @mark_paid_up(index, stall)
-  "payment {@payments.count} {total_cents(credits, @issued)} {voucher_list(credits)}"
-}
-
-fn Network.payable_to(self, treasurer: NodeIndex, stall: NodeIndex) -> List<Record> {
-  require treasurer < @nodes.size, stall < @nodes.size
-  spec held = @nodes[treasurer].ledger.records
-  claim result.size <= max_vouchers
-  claim are_payable_credits(result, @nodes[stall].name, held.keys(), @known_at(treasurer))
-  claim every credit in result {
-    held.has(credit) and @issued.has(credit.voucher) and not @payments.payouts.has(credit.voucher)
-  }
-
-  // Once these are paid, the stall can never be paid for any of the records that are held now.
-  claim every record in held {
-    record.node != @nodes[stall].name
-      or result.has(record)
-      or is_paid_up(record, @nodes[treasurer], @payments)
-  }
-
-  start = @paid_up_counts.get((treasurer, stall)) else 0
-  payable_credits(@nodes[treasurer].ledger, @known_at(treasurer), @nodes[stall].name, start)
-}
-
-// Each search starts where the last one stopped, so together they pass over each record once.
-fn Network.still_owes(edit self, treasurer: NodeIndex, stall: NodeIndex) -> Bool {
-  require treasurer < @nodes.size, stall < @nodes.size
-  claim identical(self, Network { ..old self, settled_counts: @settled_counts })
-  claim result == owes_anything(
-    @nodes[stall].name,
-    @nodes[treasurer].ledger.records.keys(),
-    @known_at(treasurer),
-  )
-
-  start = @settled_counts.get((treasurer, stall)) else 0
-  ledger = @nodes[treasurer].ledger
-  position = first_owed_position(ledger, @known_at(treasurer), @nodes[stall].name, start)
-  @settled_counts[(treasurer, stall)] = position
-  position < ledger.records.size
-}
-
-fn Network.store_payment(edit self, treasurer: NodeIndex, credits: [Record]) {
-  require treasurer < @nodes.size
-  proved require @treasurer == treasurer, credits.all_distinct(credit => credit.voucher)
-  proved require every credit in credits {
-    @nodes[treasurer].ledger.records.has(credit) and not @payments.payouts.has(credit.voucher)
-  }
-
-  claim is_next_payment(old @payments, @payments, credits)
-  claim identical(self, Network { ..old self, nodes: @nodes, payments: @payments })
-  claim identical(@nodes, (old @nodes).with_item_at(treasurer, Node {
-    ..(old @nodes)[treasurer],
-    payment_numbers: @nodes[treasurer].payment_numbers,
-  }))
-
-  claim @nodes[treasurer].payment_numbers.keys()
-    == (old @nodes)[treasurer].payment_numbers.keys() + [@payments.count]
-
-  @payments.add(credits)
-  @nodes[treasurer].payment_numbers.add(@payments.count)
-}
-
-fn Network.mark_paid_up(edit self, treasurer: NodeIndex, stall: NodeIndex) {
-  require treasurer < @nodes.size, stall < @nodes.size
-  proved require every record in @nodes[treasurer].ledger.records {
-    record.node != @nodes[stall].name or is_paid_up(record, @nodes[treasurer], @payments)
-  }
-
-  claim identical(self, Network { ..old self, paid_up_counts: @paid_up_counts })
-
-  @paid_up_counts[(treasurer, stall)] = @nodes[treasurer].ledger.records.size
-}
-
-fn voucher_list(credits: [Record]) -> Text { credits.map(credit => credit.voucher).join(",") }
 
 fn Network.statement(self, index: NodeIndex, stall: NodeIndex) -> Text {
   require index < @nodes.size, stall < @nodes.size
