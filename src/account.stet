@@ -23,9 +23,9 @@ fn statement_lines(ledger: Ledger, issued: Issued, known: KnownPayments, stall: 
   claim is_statement(result, stall, ledger.records.keys(), issued, known)
 
   sales = sales_by_stamp(ledger, stall)
-  unpaid = unpaid_credits(ledger, known, stall)
+  owed = owed_credits(ledger, known, stall)
   lines = sales.map(sale => sale_line(sale, ledger, issued, known))
-    + ["balance {total_cents(unpaid, issued)}"]
+    + ["balance {total_cents(owed, issued)}"]
   prove every at, sale in sales {
     is_sale_line(lines[at], sale, ledger.records.keys(), issued, known)
   }
@@ -53,12 +53,12 @@ fn sale_line(sale: Record, ledger: Ledger, issued: Issued, known: KnownPayments)
 }
 
 // Returns what the node's report owes the stall, in the order of the vouchers' names.
-fn unpaid_credits(ledger: Ledger, known: KnownPayments, stall: Str) -> List<Record> {
+fn owed_credits(ledger: Ledger, known: KnownPayments, stall: Str) -> List<Record> {
   claim result.size <= ledger.records.size
-  claim are_unpaid_credits(result, stall, ledger.records.keys(), known)
+  claim are_owed_credits(result, stall, ledger.records.keys(), known)
 
-  unpaid = only_unpaid(ledger.sales_of(stall), ledger, known)
-  unpaid.sorted_by(credit => credit.voucher[..])
+  owed = only_owed(ledger.sales_of(stall), ledger, known)
+  owed.sorted_by(credit => credit.voucher[..])
 }
 
 // Returns what the node's report owes the stall and nobody has paid, in the order of the vouchers'
@@ -77,7 +77,7 @@ pub fn payable_credits(
   claim result.size <= ledger.records.size
   claim are_payable_credits(result, stall, ledger.records.keys(), known)
 
-  var credits = only_unpaid(ledger.sales_of(stall, start), ledger, known)
+  var credits = only_owed(ledger.sales_of(stall, start), ledger, known)
 
   // An earlier treasurer may have paid some of these, by payments that haven't reached this node.
   credits.retain(credit => not known.all.payouts.has(credit.voucher))
@@ -98,22 +98,22 @@ pub fn first_owed_position(ledger: Ledger, known: KnownPayments, stall: Str, sta
   claim every record in held[..result] { record.node != stall or not is_owed(record, held, known) }
 
   for at in ledger.sale_positions(stall, start) {
-    if is_unpaid_credit(ledger.records.key_at(at), ledger, known) { return at }
+    if is_owed_credit(ledger.records.key_at(at), ledger, known) { return at }
   }
 
   ledger.records.size
 }
 
-fn only_unpaid(sales: [Record], ledger: Ledger, known: KnownPayments) -> List<Record> {
+fn only_owed(sales: [Record], ledger: Ledger, known: KnownPayments) -> List<Record> {
   proved require every sale in sales { ledger.records.has(sale) }
   claim result == sales.filter(sale => is_owed(sale, ledger.records.keys(), known))
   claim result.size <= sales.size
   claim if sales.all_distinct(sale => sale) { result.all_distinct(credit => credit.voucher) }
 
-  sales.filter(sale => is_unpaid_credit(sale, ledger, known))
+  sales.filter(sale => is_owed_credit(sale, ledger, known))
 }
 
-fn is_unpaid_credit(sale: Record, ledger: Ledger, known: KnownPayments) -> Bool {
+fn is_owed_credit(sale: Record, ledger: Ledger, known: KnownPayments) -> Bool {
   proved require ledger.records.has(sale)
   claim result == is_owed(sale, ledger.records.keys(), known)
 

@@ -6,8 +6,8 @@ pub spec fn value_of(credits: [Record], issued: Issued) -> Int {
   credits.sum(credit => issued.get(credit.voucher) else 0)
 }
 
-// These are all of the stall's unpaid credits and no others, once each, in their vouchers' order.
-pub spec fn are_unpaid_credits(
+// These are all of the stall's owed credits and no others, once each, in their vouchers' order.
+pub spec fn are_owed_credits(
   credits: [Record],
   stall: Str,
   held: [Record],
@@ -39,7 +39,7 @@ pub spec fn owes_anything(stall: Str, held: [Record], known: KnownPayments) -> B
   any record in held { record.node == stall and is_owed(record, held, known) }
 }
 
-// R13: there's a line for each of the stall's records, and then the sum of its unpaid credits.
+// R13: there's a line for each of the stall's records, and then the sum of its owed credits.
 spec fn is_statement(
   lines: [Text],
   stall: Str,
@@ -53,9 +53,8 @@ spec fn is_statement(
       and lines.size == sales.size + 1
       and every at, sale in sales { is_sale_line(lines[at], sale, held, issued, known) }
   })
-    and any unpaid: List<Record> {
-      are_unpaid_credits(unpaid, stall, held, known)
-        and balance == "balance {value_of(unpaid, issued)}"
+    and any owed: List<Record> {
+      are_owed_credits(owed, stall, held, known) and balance == "balance {value_of(owed, issued)}"
     }
 }
 
@@ -93,8 +92,9 @@ spec fn is_sale_line(
   line == "{sale.node}:{sale.stamp} {sale.voucher} {cents} owed"
 }
 
-// A payment and a statement's balance are both made of these credits. They are exactly the ones
-// that the report has as unpaid, and they add up to the amount on its `owed` line for the stall.
+// A statement's balance is made of these credits. They are exactly the ones that the report has as
+// owed, and they add up to the amount on its `owed` line for the stall. A payment may cover fewer,
+// since it leaves out those that an earlier treasurer has paid.
 pub proof fn agrees_with_report(
   credits: [Record],
   stall: Str,
@@ -103,9 +103,9 @@ pub proof fn agrees_with_report(
   known: KnownPayments,
 ) {
   require every record in held { issued.has(record.voucher) }
-  require has_paid_records(held, known), are_unpaid_credits(credits, stall, held, known)
+  require has_paid_records(held, known), are_owed_credits(credits, stall, held, known)
   claim if reconcile(held, issued, known) returns settlements {
-    credits == reported_unpaid(stall, settlements)
+    credits == reported_owed(stall, settlements)
       and value_of(credits, issued) == credits_of(stall, settlements, :owed)
   }
 
@@ -113,7 +113,7 @@ pub proof fn agrees_with_report(
     owed = settlements.filter(
       settlement => settlement.credit.node == stall and settlement.payment is none
     )
-    reported = reported_unpaid(stall, settlements)
+    reported = reported_owed(stall, settlements)
     prove every credit in reported { credits.has(credit) }
     prove every credit in credits { reported.has(credit) } by {
       prove is_owed(credit, held, known)
@@ -129,7 +129,7 @@ pub proof fn agrees_with_report(
   }
 }
 
-spec fn reported_unpaid(stall: Str, settlements: [Settlement]) -> List<Record> {
+spec fn reported_owed(stall: Str, settlements: [Settlement]) -> List<Record> {
   settlements
     .filter(settlement => settlement.credit.node == stall and settlement.payment is none)
     .map(settlement => settlement.credit)
@@ -181,8 +181,8 @@ pub proof fn statement_ignores_order(
     // Both add up the same credits.
     prove every x: List<Record> {
       every y: List<Record> {
-        if are_unpaid_credits(x, stall, ours, known_a)
-            and are_unpaid_credits(y, stall, theirs, known_b) {
+        if are_owed_credits(x, stall, ours, known_a)
+            and are_owed_credits(y, stall, theirs, known_b) {
           value_of(x, issued_a) == value_of(y, issued_b)
         }
       }

@@ -213,22 +213,22 @@ fn expect_exact_payments(seed: u32) -> Int {
     if answer is "down" | "refused unauthorized" { continue }
 
     left_out = owed.filter(voucher => paid.has(voucher))
-    due = owed.filter(voucher => not paid.has(voucher))
+    payable = owed.filter(voucher => not paid.has(voucher))
     expect network.owed_vouchers(node, stall) == left_out
-    if due.is_empty() {
+    if payable.is_empty() {
       expect answer == if owed.is_empty() { "refused nothing" } else { "refused stale" }
       continue
     }
 
-    expect answer.starts_with("payment ") and answer.ends_with(" " + due.join(","))
-    paid.extend(due)
+    expect answer.starts_with("payment ") and answer.ends_with(" " + payable.join(","))
+    paid.extend(payable)
     if not left_out.is_empty() { partial += 1 }
   }
 
   partial
 }
 
-test "P11: a payment covers what's owed and unpaid, and the rest stays owed" (seed: u32) {
+test "P11: a payment covers what's owed and paid by nobody, and the rest stays owed" (seed: u32) {
   _ = expect_exact_payments(seed)
 }
 

@@ -78,6 +78,8 @@ pub spec fn is_credit(credit: Record, records: [Record], known: KnownPayments) -
   }
 }
 
+// A credit is owed at a node that knows of no payment for it, even if one has been made. SPEC.md
+// calls this an unpaid credit.
 pub spec fn is_owed(record: Record, records: [Record], known: KnownPayments) -> Bool {
   is_credit(record, records, known) and known.payout(record.voucher) is none
 }

@@ -4,17 +4,17 @@ const issued: Issued = Map.of_pairs([("w", 200), ("v", 500), ("unused", 1)])
 
 fn record(voucher: Str, node: Str, stamp: Int) -> Record { Record { voucher, node, stamp } }
 
-fn reconcile_unpaid(records: [Record]) -> List<Settlement> {
+fn reconcile_without_payments(records: [Record]) -> List<Settlement> {
   payments = Payments()
   numbers = Set<Int>()
   reconcile(records, issued, KnownPayments { all: payments, numbers })
 }
 
-test "no records earn nothing" { expect reconcile_unpaid([]).is_empty() }
+test "no records earn nothing" { expect reconcile_without_payments([]).is_empty() }
 
 test "the first record in rank is credited, and the rest are flagged in rank order" {
   records = [record("w", "a", 1), record("v", "a", 10), record("v", "c", 9), record("v", "b", 9)]
-  expect reconcile_unpaid(records) == [
+  expect reconcile_without_payments(records) == [
     Settlement {
       cents: 500,
       credit: record("v", "b", 9),
