@@ -3,8 +3,8 @@
 part account_rules
 
 import ./ledger { Ledger }
-import ./payments { KnownPayments }
-import ./reconcile { Settlement, has_paid_records, is_credit, is_owed, reconcile }
+import ./payments { KnownPayments, has_paid_records }
+import ./reconcile { Settlement, is_credit, is_owed, reconcile }
 import ./records { Issued, Record, has_unique_ids, max_vouchers }
 import ./report { credits_of }
 
@@ -61,29 +61,6 @@ fn owed_credits(ledger: Ledger, known: KnownPayments, stall: Str) -> List<Record
   owed.sorted_by(credit => credit.voucher[..])
 }
 
-// Returns what the node's report owes the stall and nobody has paid, in the order of the vouchers'
-// names (R10). The caller knows that none of that is among the ledger's first `start` records.
-pub fn payable_credits(
-  ledger: Ledger,
-  known: KnownPayments,
-  stall: Str,
-  start: Size,
-) -> List<Record> {
-  require start <= ledger.records.size
-  proved require every record in ledger.records.keys()[..start] {
-    record.node != stall or not is_payable(record, ledger.records.keys(), known)
-  }
-
-  claim result.size <= ledger.records.size
-  claim are_payable_credits(result, stall, ledger.records.keys(), known)
-
-  var credits = only_owed(ledger.sales_of(stall, start), ledger, known)
-
-  // An earlier treasurer may have paid some of these, by payments that haven't reached this node.
-  credits.retain(credit => not known.all.payouts.has(credit.voucher))
-  credits.sorted_by(credit => credit.voucher[..])
-}
-
 // Returns the position of the first record that the node's report owes the stall, or the ledger's
 // size if there's none. The caller knows that it's not among the first `start`.
 pub fn first_owed_position(ledger: Ledger, known: KnownPayments, stall: Str, start: Size) -> Size {
@@ -104,7 +81,7 @@ pub fn first_owed_position(ledger: Ledger, known: KnownPayments, stall: Str, sta
   ledger.records.size
 }
 
-fn only_owed(sales: [Record], ledger: Ledger, known: KnownPayments) -> List<Record> {
+pub fn only_owed(sales: [Record], ledger: Ledger, known: KnownPayments) -> List<Record> {
   proved require every sale in sales { ledger.records.has(sale) }
   claim result == sales.filter(sale => is_owed(sale, ledger.records.keys(), known))
   claim result.size <= sales.size

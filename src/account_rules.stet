@@ -18,23 +18,6 @@ pub spec fn are_owed_credits(
   }
 }
 
-// R10: the node's report has this record as owed, and nobody has paid its voucher.
-pub spec fn is_payable(record: Record, held: [Record], known: KnownPayments) -> Bool {
-  is_owed(record, held, known) and not known.all.payouts.has(record.voucher)
-}
-
-// These are all of the stall's payable credits and no others, once each, in their vouchers' order.
-pub spec fn are_payable_credits(
-  credits: [Record],
-  stall: Str,
-  held: [Record],
-  known: KnownPayments,
-) -> Bool {
-  credits.strictly_sorted((a, b) => a.voucher < b.voucher) and every record: Record {
-    credits.has(record) == (record.node == stall and is_payable(record, held, known))
-  }
-}
-
 pub spec fn owes_anything(stall: Str, held: [Record], known: KnownPayments) -> Bool {
   any record in held { record.node == stall and is_owed(record, held, known) }
 }

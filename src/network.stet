@@ -2,13 +2,13 @@
 part syncing, paying, rules, promises
 
 import ./account {
-  are_payable_credits, first_owed_position, owes_anything, payable_credits, statement_ignores_order,
-  statement_text, total_cents, value_of,
+  first_owed_position, only_owed, owes_anything, statement_ignores_order, statement_text,
+  total_cents, value_of,
 }
 import ./events { Event, Failure }
 import ./ledger { Ledger }
-import ./payments { KnownPayments, Payments, is_next_payment }
-import ./reconcile { has_paid_records, order_is_ignored, reconcile }
+import ./payments { KnownPayments, Payments, has_paid_records, is_next_payment }
+import ./reconcile { is_owed, order_is_ignored, reconcile }
 import ./records { Cents, Issued, Record, has_unique_ids, ids_differ, max_vouchers, outranks }
 import ./report { report_text }
 
@@ -31,6 +31,8 @@ pub type Network {
   messages: Map<Text, Message> = Map(),
   cut_links: Set<Link> = Set(),
   treasurer: NodeIndex? = none,
+
+  // Only `pay` looks at all of these. Reports and statements get just what `known_at` shows.
   payments: Payments = Payments(),
 
   // For a sender and a receiver, the largest counts of any message that has been delivered. The
@@ -267,7 +269,7 @@ fn Network.known_at(self, index: NodeIndex) -> KnownPayments {
 
   claim has_paid_records(@nodes[index].ledger.records.keys(), result)
 
-  KnownPayments { all: @payments, numbers: @nodes[index].payment_numbers }
+  KnownPayments(@payments, @nodes[index].payment_numbers)
 }
 
 fn Network.issue(edit self, voucher: Str, cents: Cents) -> Text {

@@ -51,7 +51,13 @@ fn Network.payable_to(self, treasurer: NodeIndex, stall: NodeIndex) -> List<Reco
   require treasurer < @nodes.size, stall < @nodes.size
   spec held = @nodes[treasurer].ledger.records
   claim result.size <= max_vouchers
-  claim are_payable_credits(result, @nodes[stall].name, held.keys(), @known_at(treasurer))
+  claim are_payable_credits(
+    result,
+    @nodes[stall].name,
+    held.keys(),
+    @known_at(treasurer),
+    @payments,
+  )
   claim every credit in result {
     held.has(credit) and @issued.has(credit.voucher) and not @payments.payouts.has(credit.voucher)
   }
@@ -64,7 +70,38 @@ fn Network.payable_to(self, treasurer: NodeIndex, stall: NodeIndex) -> List<Reco
   }
 
   start = @paid_up_counts.get((treasurer, stall)) else 0
-  payable_credits(@nodes[treasurer].ledger, @known_at(treasurer), @nodes[stall].name, start)
+  payable_credits(
+    @nodes[treasurer].ledger,
+    @known_at(treasurer),
+    @payments,
+    @nodes[stall].name,
+    start,
+  )
+}
+
+// Returns what the node's report owes the stall and nobody has paid, in the order of the vouchers'
+// names. The caller knows that none of that is among the ledger's first `start` records.
+fn payable_credits(
+  ledger: Ledger,
+  known: KnownPayments,
+  all_payments: Payments,
+  stall: Str,
+  start: Size,
+) -> List<Record> {
+  require start <= ledger.records.size
+  proved require every record in ledger.records.keys()[..start] {
+    record.node != stall or not is_payable(record, ledger.records.keys(), known, all_payments)
+  }
+
+  claim result.size <= ledger.records.size
+  claim are_payable_credits(result, stall, ledger.records.keys(), known, all_payments)
+
+  var credits = only_owed(ledger.sales_of(stall, start), ledger, known)
+
+  // Never paying twice (P6) rests on this look beyond what the node knows. An earlier treasurer may
+  // have paid some of these, by payments that haven't reached this one.
+  credits.retain(credit => not all_payments.payouts.has(credit.voucher))
+  credits.sorted_by(credit => credit.voucher[..])
 }
 
 // Each search starts where the last one stopped, so together they pass over each record once.

@@ -4,7 +4,7 @@ import ./records { Record }
 // Says that the payment with this number covered this credit.
 pub data Payout { credit: Record, number: Int }
 
-// Every payment that has been made, as a payout for each paid voucher.
+// The shared list of every payment that has been made, as a payout for each paid voucher.
 pub type Payments { pub readonly count: Size = 0, pub readonly payouts: Map<Text, Payout> = Map() }
   claim every voucher, payout in @payouts {
     payout.credit.voucher == voucher and 1 <= payout.number <= @count
@@ -36,10 +36,17 @@ pub spec fn is_next_payment(was: Payments, now: Payments, credits: [Record]) -> 
     }
 }
 
-// The payments that have these numbers.
-pub data KnownPayments { all: read Payments, numbers: read Set<Int> }
+// The payments that one node knows. The fields are private, so that code which is given this can't
+// see any other payment.
+pub type KnownPayments { all: read Payments, numbers: read Set<Int> }
 
-// Returns none if the voucher is unpaid, or was paid by a payment that isn't one of these.
+pub fn KnownPayments.new(all: Payments, numbers: Set<Int>) -> KnownPayments {
+  claim identical(result.all, all) and identical(result.numbers, numbers)
+
+  KnownPayments { all, numbers }
+}
+
+// Returns none if nobody has paid the voucher, or if the node doesn't know of its payment.
 pub fn KnownPayments.payout(self, voucher: Str) -> read Payout? {
   claim (result is not none)
     == (@all.payouts.get(voucher) is some(made) and @numbers.has(made.number))
@@ -47,6 +54,13 @@ pub fn KnownPayments.payout(self, voucher: Str) -> read Payout? {
 
   payout = try @all.payouts.get(voucher)
   if @numbers.has(payout.number) { payout } else { none }
+}
+
+// These records include every one that a known payment covered.
+pub spec fn has_paid_records(records: [Record], known: KnownPayments) -> Bool {
+  every _, payout in known.all.payouts {
+    not known.numbers.has(payout.number) or records.has(payout.credit)
+  }
 }
 
 // P6: two payments never share a voucher, whatever happens between them. No event removes or

@@ -1,5 +1,5 @@
 // Decides which use of each voucher is reimbursed.
-import ./payments { KnownPayments, Payout }
+import ./payments { KnownPayments, Payout, has_paid_records }
 import ./records { Cents, Issued, Record, has_unique_ids, outranks }
 
 // The outcome for one voucher: the record that earns its value, the others in rank order, and the
@@ -82,12 +82,6 @@ pub spec fn is_credit(credit: Record, records: [Record], known: KnownPayments) -
 // calls this an unpaid credit.
 pub spec fn is_owed(record: Record, records: [Record], known: KnownPayments) -> Bool {
   is_credit(record, records, known) and known.payout(record.voucher) is none
-}
-
-pub spec fn has_paid_records(records: [Record], known: KnownPayments) -> Bool {
-  every _, payout in known.all.payouts {
-    not known.numbers.has(payout.number) or records.has(payout.credit)
-  }
 }
 
 pub spec fn is_in_rank_order(records: [Record]) -> Bool {

@@ -7,7 +7,7 @@ fn record(voucher: Str, node: Str, stamp: Int) -> Record { Record { voucher, nod
 fn reconcile_without_payments(records: [Record]) -> List<Settlement> {
   payments = Payments()
   numbers = Set<Int>()
-  reconcile(records, issued, KnownPayments { all: payments, numbers })
+  reconcile(records, issued, KnownPayments(payments, numbers))
 }
 
 test "no records earn nothing" { expect reconcile_without_payments([]).is_empty() }
@@ -33,7 +33,7 @@ test "a known payment fixes the credit, and one that isn't known yet doesn't" {
 
   number = if is_v_first { 1 } else { 2 }
   numbers = Set.of([number])
-  known = KnownPayments { all: payments, numbers }
+  known = KnownPayments(payments, numbers)
   expect reconcile([w[1], v[2], v[1], w[0], v[0]], issued, known) == [
     Settlement { cents: 500, credit: v[1], flagged: [v[0], v[2]], payment: number },
     Settlement { cents: 200, credit: w[0], flagged: [w[1]] },

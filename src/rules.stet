@@ -139,7 +139,7 @@ spec fn follows_report(now: Network, node: Str, answer: Str) -> Bool {
   index = now.node_indexes.get(node) else return false
   if now.nodes[index].is_down { return answer == "down" }
 
-  known = KnownPayments { all: now.payments, numbers: now.nodes[index].payment_numbers }
+  known = payments_known_to(now.nodes[index], now.payments)
   answer == report_text(reconcile(now.nodes[index].ledger.records.keys(), now.issued, known))
 }
 
@@ -165,11 +165,34 @@ spec fn follows_pay(was: Network, now: Network, node: Str, stall: Str, answer: S
   }
 
   held = was.nodes[index].ledger.records.keys()
-  known = KnownPayments { all: was.payments, numbers: was.nodes[index].payment_numbers }
+  known = payments_known_to(was.nodes[index], was.payments)
   any credits: List<Record> {
-    are_payable_credits(credits, stall, held, known)
+    are_payable_credits(credits, stall, held, known, was.payments)
       and pays(was, now, index, credits, owes_anything(stall, held, known), answer)
   }
+}
+
+// These are all of the stall's payable credits and no others, once each, in their vouchers' order.
+spec fn are_payable_credits(
+  credits: [Record],
+  stall: Str,
+  held: [Record],
+  known: KnownPayments,
+  all_payments: Payments,
+) -> Bool {
+  credits.strictly_sorted((a, b) => a.voucher < b.voucher) and every record: Record {
+    credits.has(record) == (record.node == stall and is_payable(record, held, known, all_payments))
+  }
+}
+
+// The node's report has this record as owed, and nobody has paid its voucher.
+spec fn is_payable(
+  record: Record,
+  held: [Record],
+  known: KnownPayments,
+  all_payments: Payments,
+) -> Bool {
+  is_owed(record, held, known) and not all_payments.payouts.has(record.voucher)
 }
 
 // Leaves out `paid_up_counts` and `settled_counts`, which are caches with claims of their own.
@@ -207,8 +230,13 @@ spec fn follows_statement(now: Network, node: Str, stall: Str, answer: Str) -> B
   index = now.node_indexes.get(node) else return false
   if now.nodes[index].is_down { return answer == "down" }
 
-  known = KnownPayments { all: now.payments, numbers: now.nodes[index].payment_numbers }
+  known = payments_known_to(now.nodes[index], now.payments)
   answer == statement_text(now.nodes[index].ledger, now.issued, known, stall)
+}
+
+// This doesn't use `known_at`, so that it checks it.
+spec fn payments_known_to(node: Node, all_payments: Payments) -> KnownPayments {
+  KnownPayments(all_payments, node.payment_numbers)
 }
 
 // This doesn't use `link_between`, so that it checks it.
