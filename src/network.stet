@@ -39,14 +39,8 @@ pub type Network {
   // receiver still has all of that, so a delivery only has to look at what comes after it.
   delivered_counts: Map<(NodeIndex, NodeIndex), Delivered> = Map(),
 
-  // For a payer and a stall, how many records the payer held when it last tried to pay the stall.
-  // Each of the stall's was then flagged there or paid by someone, and so can never be paid. The
-  // next payment only has to look at the later ones.
-  paid_up_counts: Map<(NodeIndex, NodeIndex), Size> = Map(),
-
-  // For a payer and a stall, how many of the payer's first records can never be owed to the stall.
-  // A refusal only has to look at the later ones. This count can't pass a voucher that's left out.
-  settled_counts: Map<(NodeIndex, NodeIndex), Size> = Map(),
+  // A cache for `pay`, by payer and stall.
+  search_starts: Map<(NodeIndex, NodeIndex), SearchStarts> = Map(),
 }
   // Names and positions lead to each other, so no two nodes share a name.
   claim every name, index in @node_indexes { index < @nodes.size and @nodes[index].name == name }
@@ -128,24 +122,17 @@ pub type Network {
       }
   }
 
-  // A payment only skips records that can never be paid.
-  claim every (payer, stall), count in @paid_up_counts {
+  // A payment only skips records that can never be paid, and a refusal those that can never be
+  // owed.
+  claim every (payer, stall), starts in @search_starts {
     payer < @nodes.size
       and stall < @nodes.size
-      and count <= @nodes[payer].ledger.records.size
-      and every record in @nodes[payer].ledger.records.keys()[..count] {
-        record.node != @nodes[stall].name or is_paid_up(record, @nodes[payer], @payments)
-      }
+      and skips_nothing_payable(starts.payable, @nodes[payer], @nodes[stall].name, @payments)
   }
-
-  // A refusal only skips records that can never be owed.
-  claim every (payer, stall), count in @settled_counts {
+  claim every (payer, stall), starts in @search_starts {
     payer < @nodes.size
       and stall < @nodes.size
-      and count <= @nodes[payer].ledger.records.size
-      and every record in @nodes[payer].ledger.records.keys()[..count] {
-        record.node != @nodes[stall].name or is_settled(record, @nodes[payer], @payments)
-      }
+      and skips_nothing_owed(starts.owed, @nodes[payer], @nodes[stall].name, @payments)
   }
 
   // No event removes a node or a held record (P5), or changes a voucher's amount (R1).

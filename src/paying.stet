@@ -1,5 +1,11 @@
-// Who the treasurer is, and how it pays a stall (R9, R10, R14).
+// Who the treasurer is, and how it pays a stall (R9, R10, R14). The payer is the node that's asked
+// to pay. A credit is owed if the payer knows of no payment for it, and payable if it's owed and
+// nobody has paid its voucher. One that's owed but not payable is left out.
 part of network
+
+// Where a payer's next searches for one stall's credits start in its ledger, so that `pay` needn't
+// reread the stall's records. `payable` moves past a voucher that's left out, but `owed` can't.
+type SearchStarts { payable: Size = 0, owed: Size = 0 }
 
 fn Network.name_treasurer(edit self, index: NodeIndex) -> Text {
   require index < @nodes.size
@@ -19,45 +25,48 @@ fn Network.hand_over(edit self, index: NodeIndex) -> Text {
   "ok"
 }
 
-fn Network.pay(edit self, index: NodeIndex, stall: NodeIndex) -> Text {
-  require index < @nodes.size, stall < @nodes.size
-  claim follows_pay(old self, self, (old @nodes)[index].name, (old @nodes)[stall].name, result)
+fn Network.pay(edit self, payer: NodeIndex, stall: NodeIndex) -> Text {
+  require payer < @nodes.size, stall < @nodes.size
+  claim follows_pay(old self, self, (old @nodes)[payer].name, (old @nodes)[stall].name, result)
 
   // No money is held back. Once the treasurer has tried to pay a stall, each of that stall's sales
   // that it holds has had its voucher paid, unless another use of the voucher came first.
-  claim if @treasurer == index and not @nodes[index].is_down {
-    every sale in @nodes[index].ledger.records {
+  claim if @treasurer == payer and not @nodes[payer].is_down {
+    every sale in @nodes[payer].ledger.records {
       sale.node != @nodes[stall].name
         or @payments.payouts.has(sale.voucher)
-        or is_outranked(sale, @nodes[index].ledger)
+        or is_outranked(sale, @nodes[payer].ledger)
     }
   }
 
-  if @nodes[index].is_down { return "down" }
-  if @treasurer != index { return "refused unauthorized" }
+  if @nodes[payer].is_down { return "down" }
+  if @treasurer != payer { return "refused unauthorized" }
 
-  credits = @payable_to(index, stall)
-  if credits.is_empty() {
-    @mark_paid_up(index, stall)
-    return if @still_owes(index, stall) { "refused stale" } else { "refused nothing" }
+  end = @nodes[payer].ledger.records.size
+  var starts = @search_starts_for(payer, stall)
+  credits = @payable_to(payer, stall)
+  starts.payable = end
+  answer = if credits.is_empty() {
+    starts.owed = @first_owed_to(payer, stall)
+    if starts.owed < end { "refused stale" } else { "refused nothing" }
+  } else {
+    @store_payment(payer, credits)
+    "payment {@payments.count} {total_cents(credits, @issued)} {voucher_list(credits)}"
   }
 
-  @store_payment(index, credits)
-  @mark_paid_up(index, stall)
-  "payment {@payments.count} {total_cents(credits, @issued)} {voucher_list(credits)}"
+  @search_starts[(payer, stall)] = starts
+  answer
 }
 
-fn Network.payable_to(self, treasurer: NodeIndex, stall: NodeIndex) -> List<Record> {
-  require treasurer < @nodes.size, stall < @nodes.size
-  spec held = @nodes[treasurer].ledger.records
+fn Network.search_starts_for(self, payer: NodeIndex, stall: NodeIndex) -> SearchStarts {
+  @search_starts.get((payer, stall)) else SearchStarts {}
+}
+
+fn Network.payable_to(self, payer: NodeIndex, stall: NodeIndex) -> List<Record> {
+  require payer < @nodes.size, stall < @nodes.size
+  spec held = @nodes[payer].ledger.records
   claim result.size <= max_vouchers
-  claim are_payable_credits(
-    result,
-    @nodes[stall].name,
-    held.keys(),
-    @known_at(treasurer),
-    @payments,
-  )
+  claim are_payable_credits(result, @nodes[stall].name, held.keys(), @known_at(payer), @payments)
   claim every credit in result {
     held.has(credit) and @issued.has(credit.voucher) and not @payments.payouts.has(credit.voucher)
   }
@@ -66,17 +75,11 @@ fn Network.payable_to(self, treasurer: NodeIndex, stall: NodeIndex) -> List<Reco
   claim every record in held {
     record.node != @nodes[stall].name
       or result.has(record)
-      or is_paid_up(record, @nodes[treasurer], @payments)
+      or is_never_payable(record, @nodes[payer], @payments)
   }
 
-  start = @paid_up_counts.get((treasurer, stall)) else 0
-  payable_credits(
-    @nodes[treasurer].ledger,
-    @known_at(treasurer),
-    @payments,
-    @nodes[stall].name,
-    start,
-  )
+  start = @search_starts_for(payer, stall).payable
+  payable_credits(@nodes[payer].ledger, @known_at(payer), @payments, @nodes[stall].name, start)
 }
 
 // Returns what the node's report owes the stall and nobody has paid, in the order of the vouchers'
@@ -104,64 +107,70 @@ fn payable_credits(
   credits.sorted_by(credit => credit.voucher[..])
 }
 
-// Each search starts where the last one stopped, so together they pass over each record once.
-fn Network.still_owes(edit self, treasurer: NodeIndex, stall: NodeIndex) -> Bool {
-  require treasurer < @nodes.size, stall < @nodes.size
-  claim identical(self, Network { ..old self, settled_counts: @settled_counts })
-  claim result == owes_anything(
-    @nodes[stall].name,
-    @nodes[treasurer].ledger.records.keys(),
-    @known_at(treasurer),
-  )
+// Returns where the first credit that's owed to the stall is in the payer's ledger, or else its
+// end.
+fn Network.first_owed_to(self, payer: NodeIndex, stall: NodeIndex) -> Size {
+  require payer < @nodes.size, stall < @nodes.size
+  spec held = @nodes[payer].ledger.records.keys()
+  claim (result < held.size) == owes_anything(@nodes[stall].name, held, @known_at(payer))
+  claim skips_nothing_owed(result, @nodes[payer], @nodes[stall].name, @payments)
 
-  start = @settled_counts.get((treasurer, stall)) else 0
-  ledger = @nodes[treasurer].ledger
-  position = first_owed_position(ledger, @known_at(treasurer), @nodes[stall].name, start)
-  @settled_counts[(treasurer, stall)] = position
-  position < ledger.records.size
+  start = @search_starts_for(payer, stall).owed
+  first_owed_position(@nodes[payer].ledger, @known_at(payer), @nodes[stall].name, start)
 }
 
-fn Network.store_payment(edit self, treasurer: NodeIndex, credits: [Record]) {
-  require treasurer < @nodes.size
-  proved require @treasurer == treasurer, credits.all_distinct(credit => credit.voucher)
+fn Network.store_payment(edit self, payer: NodeIndex, credits: [Record]) {
+  require payer < @nodes.size
+  proved require @treasurer == payer, credits.all_distinct(credit => credit.voucher)
   proved require every credit in credits {
-    @nodes[treasurer].ledger.records.has(credit) and not @payments.payouts.has(credit.voucher)
+    @nodes[payer].ledger.records.has(credit) and not @payments.payouts.has(credit.voucher)
   }
 
   claim is_next_payment(old @payments, @payments, credits)
   claim identical(self, Network { ..old self, nodes: @nodes, payments: @payments })
-  claim identical(@nodes, (old @nodes).with_item_at(treasurer, Node {
-    ..(old @nodes)[treasurer],
-    payment_numbers: @nodes[treasurer].payment_numbers,
+  claim identical(@nodes, (old @nodes).with_item_at(payer, Node {
+    ..(old @nodes)[payer],
+    payment_numbers: @nodes[payer].payment_numbers,
   }))
 
-  claim @nodes[treasurer].payment_numbers.keys()
-    == (old @nodes)[treasurer].payment_numbers.keys() + [@payments.count]
+  claim @nodes[payer].payment_numbers.keys()
+    == (old @nodes)[payer].payment_numbers.keys() + [@payments.count]
 
   @payments.add(credits)
-  @nodes[treasurer].payment_numbers.add(@payments.count)
-}
-
-fn Network.mark_paid_up(edit self, treasurer: NodeIndex, stall: NodeIndex) {
-  require treasurer < @nodes.size, stall < @nodes.size
-  proved require every record in @nodes[treasurer].ledger.records {
-    record.node != @nodes[stall].name or is_paid_up(record, @nodes[treasurer], @payments)
-  }
-
-  claim identical(self, Network { ..old self, paid_up_counts: @paid_up_counts })
-
-  @paid_up_counts[(treasurer, stall)] = @nodes[treasurer].ledger.records.size
+  @nodes[payer].payment_numbers.add(@payments.count)
 }
 
 fn voucher_list(credits: [Record]) -> Text { credits.map(credit => credit.voucher).join(",") }
 
-spec fn is_paid_up(record: Record, node: Node, payments: Payments) -> Bool {
-  payments.payouts.has(record.voucher) or is_outranked(record, node.ledger)
+// The rest is for the claims on `search_starts`. Records and payments are never lost, so what may
+// be skipped once may always be skipped.
+spec fn skips_nothing_payable(
+  start: Size,
+  payer: Node,
+  stall: Str,
+  all_payments: Payments,
+) -> Bool {
+  start <= payer.ledger.records.size and every record in payer.ledger.records.keys()[..start] {
+    record.node != stall or is_never_payable(record, payer, all_payments)
+  }
 }
 
-spec fn is_settled(record: Record, node: Node, payments: Payments) -> Bool {
-  (payments.payouts.get(record.voucher) is some(payout) and node.payment_numbers.has(payout.number))
-    or is_outranked(record, node.ledger)
+spec fn skips_nothing_owed(start: Size, payer: Node, stall: Str, all_payments: Payments) -> Bool {
+  start <= payer.ledger.records.size and every record in payer.ledger.records.keys()[..start] {
+    record.node != stall or is_never_owed(record, payer, all_payments)
+  }
+}
+
+// Someone has paid the record's voucher, or the payer holds a use of it that ranks ahead.
+spec fn is_never_payable(record: Record, payer: Node, all_payments: Payments) -> Bool {
+  all_payments.payouts.has(record.voucher) or is_outranked(record, payer.ledger)
+}
+
+// The payer knows of a payment for the record's voucher, or holds a use of it that ranks ahead.
+spec fn is_never_owed(record: Record, payer: Node, all_payments: Payments) -> Bool {
+  (all_payments.payouts.get(record.voucher) is some(payout)
+      and payer.payment_numbers.has(payout.number))
+    or is_outranked(record, payer.ledger)
 }
 
 spec fn is_outranked(record: Record, ledger: Ledger) -> Bool {

@@ -158,17 +158,17 @@ spec fn follows_handover(was: Network, now: Network, node: Str, answer: Str) -> 
 
 // R10 and P11: the treasurer pays exactly the stall's payable credits, and only it knows that.
 spec fn follows_pay(was: Network, now: Network, node: Str, stall: Str, answer: Str) -> Bool {
-  index = was.node_indexes.get(node) else return false
-  if was.nodes[index].is_down { return answer == "down" and identical(now, was) }
-  if was.treasurer != index {
+  payer = was.node_indexes.get(node) else return false
+  if was.nodes[payer].is_down { return answer == "down" and identical(now, was) }
+  if was.treasurer != payer {
     return answer == "refused unauthorized" and identical(now, was)
   }
 
-  held = was.nodes[index].ledger.records.keys()
-  known = payments_known_to(was.nodes[index], was.payments)
+  held = was.nodes[payer].ledger.records.keys()
+  known = payments_known_to(was.nodes[payer], was.payments)
   any credits: List<Record> {
     are_payable_credits(credits, stall, held, known, was.payments)
-      and pays(was, now, index, credits, owes_anything(stall, held, known), answer)
+      and pays(was, now, payer, credits, owes_anything(stall, held, known), answer)
   }
 }
 
@@ -195,7 +195,7 @@ spec fn is_payable(
   is_owed(record, held, known) and not all_payments.payouts.has(record.voucher)
 }
 
-// Leaves out `paid_up_counts` and `settled_counts`, which are caches with claims of their own.
+// Leaves out `search_starts`, which is a cache with claims of its own.
 spec fn pays(
   was: Network,
   now: Network,
@@ -204,12 +204,7 @@ spec fn pays(
   owes_stall: Bool,
   answer: Str,
 ) -> Bool {
-  unchanged = Network {
-    ..was,
-    paid_up_counts: now.paid_up_counts,
-    settled_counts: now.settled_counts,
-  }
-
+  unchanged = Network { ..was, search_starts: now.search_starts }
   if credits.is_empty() {
     refusal = if owes_stall { "refused stale" } else { "refused nothing" }
     return answer == refusal and identical(now, unchanged)
