@@ -7,6 +7,7 @@ import ./account {
 }
 import ./events { Event, Failure }
 import ./ledger { Ledger }
+import ./payment_log { PaymentLog }
 import ./payments { KnownPayments, Payments, has_paid_records, is_next_payment }
 import ./reconcile { is_owed, order_is_ignored, reconcile }
 import ./records { Cents, Issued, Record, has_unique_ids, ids_differ, max_vouchers, outranks }
@@ -15,9 +16,7 @@ import ./report { report_text }
 type Node {
   name: Text,
   ledger: Ledger = Ledger(),
-
-  // Which of the network's payments it knows, in the order that it learned of them.
-  payment_numbers: Set<Int> = Set(),
+  payment_log: PaymentLog = PaymentLog(),
   is_down: Bool = false,
 }
 
@@ -72,11 +71,11 @@ pub type Network {
 
   // A node only knows payments that were made, and it holds the records that they covered.
   claim every node in @nodes {
-    every number in node.payment_numbers { 1 <= number <= @payments.count }
+    every number in node.payment_log.numbers { 1 <= number <= @payments.count }
   }
   claim every node in @nodes {
     every _, payout in @payments.payouts {
-      not node.payment_numbers.has(payout.number) or node.ledger.records.has(payout.credit)
+      not node.payment_log.numbers.has(payout.number) or node.ledger.records.has(payout.credit)
     }
   }
 
@@ -92,9 +91,9 @@ pub type Network {
   }
   claim every _, message in @messages {
     message.from < @nodes.size
-      and message.payment_count <= @nodes[message.from].payment_numbers.size
+      and message.payment_count <= @nodes[message.from].payment_log.numbers.size
       and message.payment_numbers
-        == @nodes[message.from].payment_numbers.keys()[..message.payment_count]
+        == @nodes[message.from].payment_log.numbers.keys()[..message.payment_count]
   }
 
   // A payment travels with the records that it covered.
@@ -116,9 +115,9 @@ pub type Network {
   claim every (from, to), delivered in @delivered_counts {
     from < @nodes.size
       and to < @nodes.size
-      and delivered.payment_count <= @nodes[from].payment_numbers.size
-      and every number in @nodes[from].payment_numbers.keys()[..delivered.payment_count] {
-        @nodes[to].payment_numbers.has(number)
+      and delivered.payment_count <= @nodes[from].payment_log.numbers.size
+      and every number in @nodes[from].payment_log.numbers.keys()[..delivered.payment_count] {
+        @nodes[to].payment_log.numbers.has(number)
       }
   }
 
@@ -163,7 +162,7 @@ pub type Network {
   }
   claim every method {
     @nodes.size == (old @nodes).size and every index, was in old @nodes {
-      was.payment_numbers.keys().is_prefix_of(@nodes[index].payment_numbers.keys())
+      was.payment_log.numbers.keys().is_prefix_of(@nodes[index].payment_log.numbers.keys())
     }
   }
 
@@ -256,7 +255,7 @@ fn Network.known_at(self, index: NodeIndex) -> KnownPayments {
 
   claim has_paid_records(@nodes[index].ledger.records.keys(), result)
 
-  KnownPayments(@payments, @nodes[index].payment_numbers)
+  KnownPayments(@payments, @nodes[index].payment_log.numbers)
 }
 
 fn Network.issue(edit self, voucher: Str, cents: Cents) -> Text {

@@ -64,7 +64,7 @@ fn Network.expect_same_records_to_report_alike(self) {
     for earlier, other in @nodes[..later] {
       if node.is_down or other.is_down { continue }
       if node.ledger.records == other.ledger.records
-          and node.payment_numbers == other.payment_numbers {
+          and node.payment_log.numbers == other.payment_log.numbers {
         expect @report(later) == @report(earlier)
         for stall in 0..@nodes.size {
           expect @statement(later, stall) == @statement(earlier, stall)
@@ -101,7 +101,7 @@ test "P4: nodes that have the same records and payments print the same reports a
 
   // The exchange makes sure that the comparison above had something to compare.
   expect network.nodes.all(node => node.ledger.records == network.nodes[0].ledger.records)
-  expect network.nodes.all(node => node.payment_numbers.size == network.payments.count)
+  expect network.nodes.all(node => node.payment_log.numbers.size == network.payments.count)
   expect network.nodes.all(node => not node.is_down)
 }
 
@@ -247,7 +247,7 @@ test "random days have stale refusals, and treasurers that pay while they lack a
       answer = network.answer(line)
       if answer == "refused stale" { stale += 1 }
       if answer.starts_with("payment") and network.treasurer is some(payer) {
-        if network.nodes[payer].payment_numbers.size < network.payments.count {
+        if network.nodes[payer].payment_log.numbers.size < network.payments.count {
           paid_while_lacking += 1
         }
       }

@@ -130,14 +130,14 @@ fn Network.store_payment(edit self, payer: NodeIndex, credits: [Record]) {
   claim identical(self, Network { ..old self, nodes: @nodes, payments: @payments })
   claim identical(@nodes, (old @nodes).with_item_at(payer, Node {
     ..(old @nodes)[payer],
-    payment_numbers: @nodes[payer].payment_numbers,
+    payment_log: @nodes[payer].payment_log,
   }))
 
-  claim @nodes[payer].payment_numbers.keys()
-    == (old @nodes)[payer].payment_numbers.keys() + [@payments.count]
+  claim @nodes[payer].payment_log.numbers.keys()
+    == (old @nodes)[payer].payment_log.numbers.keys() + [@payments.count]
 
   @payments.add(credits)
-  @nodes[payer].payment_numbers.add(@payments.count)
+  @nodes[payer].payment_log.add(@payments.count)
 }
 
 fn voucher_list(credits: [Record]) -> Text { credits.map(credit => credit.voucher).join(",") }
@@ -169,7 +169,7 @@ spec fn is_never_payable(record: Record, payer: Node, all_payments: Payments) ->
 // The payer knows of a payment for the record's voucher, or holds a use of it that ranks ahead.
 spec fn is_never_owed(record: Record, payer: Node, all_payments: Payments) -> Bool {
   (all_payments.payouts.get(record.voucher) is some(payout)
-      and payer.payment_numbers.has(payout.number))
+      and payer.payment_log.numbers.has(payout.number))
     or is_outranked(record, payer.ledger)
 }
 

@@ -59,7 +59,7 @@ spec fn follows_accept(was: Network, now: Network, node: Str, voucher: Str, answ
     and after.keys() == before.keys() + [new]
     and (every held in before { held.stamp < new.stamp })
     and (new.stamp == 1 or any held in before { held.stamp + 1 == new.stamp })
-    and only_node_differs(was, now, index, was.nodes[index].payment_numbers)
+    and only_node_differs(was, now, index, was.nodes[index].payment_log)
 }
 
 // R4, R7 and R11: a message gets all its sender's records and payments, unless the sender is down.
@@ -76,7 +76,7 @@ spec fn follows_send(
   if was.nodes[sender].is_down { return answer == "down" and identical(now, was) }
 
   held = was.nodes[sender].ledger.records.keys()
-  known = was.nodes[sender].payment_numbers.keys()
+  known = was.nodes[sender].payment_log.numbers.keys()
   message = now.messages.get(name) else return false
   is_count_answer(answer, "sent", held.size, known.size)
     and message.from == sender
@@ -96,8 +96,8 @@ spec fn follows_deliver(was: Network, now: Network, name: Str, answer: Str) -> B
 
   before = was.nodes[message.to].ledger.records
   after = now.nodes[message.to].ledger.records
-  knew = was.nodes[message.to].payment_numbers
-  knows = now.nodes[message.to].payment_numbers
+  knew = was.nodes[message.to].payment_log.numbers
+  knows = now.nodes[message.to].payment_log.numbers
   is_count_answer(answer, "merged", after.size - before.size, knows.size - knew.size)
     and (every record: Record {
       after.has(record) == (before.has(record) or message.records.has(record))
@@ -105,7 +105,7 @@ spec fn follows_deliver(was: Network, now: Network, name: Str, answer: Str) -> B
     and (every number: Int {
       knows.has(number) == (knew.has(number) or message.payment_numbers.has(number))
     })
-    and only_node_differs(was, now, message.to, knows)
+    and only_node_differs(was, now, message.to, now.nodes[message.to].payment_log)
 }
 
 spec fn is_count_answer(answer: Str, word: Str, records: Int, payments: Int) -> Bool {
@@ -211,10 +211,10 @@ spec fn pays(
   }
 
   number = now.payments.count
-  node = Node { ..was.nodes[payer], payment_numbers: now.nodes[payer].payment_numbers }
+  node = Node { ..was.nodes[payer], payment_log: now.nodes[payer].payment_log }
   answer == "payment {number} {value_of(credits, was.issued)} {voucher_list(credits)}"
     and is_next_payment(was.payments, now.payments, credits)
-    and node.payment_numbers.keys() == was.nodes[payer].payment_numbers.keys() + [number]
+    and node.payment_log.numbers.keys() == was.nodes[payer].payment_log.numbers.keys() + [number]
     and identical(now.nodes, was.nodes.with_item_at(payer, node))
     and identical(now, Network { ..unchanged, nodes: now.nodes, payments: now.payments })
 }
@@ -231,7 +231,7 @@ spec fn follows_statement(now: Network, node: Str, stall: Str, answer: Str) -> B
 
 // This doesn't use `known_at`, so that it checks it.
 spec fn payments_known_to(node: Node, all_payments: Payments) -> KnownPayments {
-  KnownPayments(all_payments, node.payment_numbers)
+  KnownPayments(all_payments, node.payment_log.numbers)
 }
 
 // This doesn't use `link_between`, so that it checks it.
@@ -245,9 +245,9 @@ spec fn only_node_differs(
   was: Network,
   now: Network,
   changed: NodeIndex,
-  payment_numbers: Set<Int>,
+  payment_log: PaymentLog,
 ) -> Bool {
-  node = Node { ..was.nodes[changed], ledger: now.nodes[changed].ledger, payment_numbers }
+  node = Node { ..was.nodes[changed], ledger: now.nodes[changed].ledger, payment_log }
   identical(now.nodes, was.nodes.with_item_at(changed, node))
     and identical(now, Network { ..was, nodes: now.nodes, delivered_counts: now.delivered_counts })
 }

@@ -28,7 +28,7 @@ fn Network.send(edit self, name: Str, from: NodeIndex, to: NodeIndex) -> Text {
   if @nodes[from].is_down { return "down" }
 
   held = @nodes[from].ledger.records
-  known = @nodes[from].payment_numbers
+  known = @nodes[from].payment_log.numbers
   @messages[name] = Message {
     from,
     to,
@@ -56,7 +56,8 @@ fn Network.deliver(edit self, name: Str) -> Text {
   start = min(delivered.count, message.count)
   incoming = @nodes[message.from].ledger.records_between(start, message.count)
   payment_start = min(delivered.payment_count, message.payment_count)
-  incoming_payments = @nodes[message.from].payments_between(payment_start, message.payment_count)
+  incoming_payments =
+    @nodes[message.from].payment_log.numbers_between(payment_start, message.payment_count)
 
   // The slice has all that the receiver lacks of the message, and nothing else.
   prove every record in message.records {
@@ -73,32 +74,8 @@ fn Network.deliver(edit self, name: Str) -> Text {
 
   edit receiver = @nodes[message.to]
   added = receiver.ledger.merge(incoming)
-  learned = learn_payments(edit receiver.payment_numbers, incoming_payments)
+  learned = receiver.payment_log.merge(incoming_payments)
   "merged {added}{payments_suffix(learned)}"
-}
-
-// Returns the numbers at these positions in the order that the node learned of them.
-fn Node.payments_between(self, start: Size, end: Size) -> List<Int> {
-  require start <= end <= @payment_numbers.size
-  claim result == @payment_numbers.keys()[start..end]
-
-  List.filled_by(end - start, offset => @payment_numbers.key_at(start + offset))
-}
-
-// Adds the incoming numbers that aren't known yet, and returns how many that was (R11).
-fn learn_payments(edit known: Set<Int>, incoming: [Int]) -> Int {
-  claim every number: Int {
-    known.has(number) == ((old known).has(number) or incoming.has(number))
-  }
-
-  claim (old known).keys().is_prefix_of(known.keys())
-  claim result == known.size - (old known).size
-
-  size_before = known.size
-  known.reserve(incoming.size)
-  for number in incoming { known.add(number) }
-
-  known.size - size_before
 }
 
 fn Network.split(edit self, one: NodeIndex, other: NodeIndex) -> Text {
