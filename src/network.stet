@@ -7,18 +7,12 @@ import ./account {
 }
 import ./events { Event, Failure }
 import ./ledger { Ledger }
+import ./node { Counts, Node }
 import ./payment_log { PaymentLog }
 import ./payments { KnownPayments, Payments, has_paid_records, is_next_payment }
 import ./reconcile { is_owed, order_is_ignored, reconcile }
 import ./records { Cents, Issued, Record, has_unique_ids, ids_differ, max_vouchers, outranks }
 import ./report { report_text }
-
-type Node {
-  name: Text,
-  ledger: Ledger = Ledger(),
-  payment_log: PaymentLog = PaymentLog(),
-  is_down: Bool = false,
-}
 
 // A node's position among the arguments.
 type NodeIndex = Size
@@ -36,7 +30,7 @@ pub type Network {
 
   // For a sender and a receiver, the largest counts of any message that has been delivered. The
   // receiver still has all of that, so a delivery only has to look at what comes after it.
-  delivered_counts: Map<(NodeIndex, NodeIndex), Delivered> = Map(),
+  delivered_counts: Map<(NodeIndex, NodeIndex), Counts> = Map(),
 
   // A cache for `pay`, by payer and stall.
   search_starts: Map<(NodeIndex, NodeIndex), SearchStarts> = Map(),
@@ -86,14 +80,14 @@ pub type Network {
   claim every _, message in @messages {
     message.from < @nodes.size
       and message.to < @nodes.size
-      and message.count <= @nodes[message.from].ledger.records.size
-      and message.records == @nodes[message.from].ledger.records.keys()[..message.count]
+      and message.counts.records <= @nodes[message.from].ledger.records.size
+      and message.records == @nodes[message.from].ledger.records.keys()[..message.counts.records]
   }
   claim every _, message in @messages {
     message.from < @nodes.size
-      and message.payment_count <= @nodes[message.from].payment_log.numbers.size
+      and message.counts.payments <= @nodes[message.from].payment_log.numbers.size
       and message.payment_numbers
-        == @nodes[message.from].payment_log.numbers.keys()[..message.payment_count]
+        == @nodes[message.from].payment_log.numbers.keys()[..message.counts.payments]
   }
 
   // A payment travels with the records that it covered.
@@ -107,16 +101,16 @@ pub type Network {
   claim every (from, to), delivered in @delivered_counts {
     from < @nodes.size
       and to < @nodes.size
-      and delivered.count <= @nodes[from].ledger.records.size
-      and every record in @nodes[from].ledger.records.keys()[..delivered.count] {
+      and delivered.records <= @nodes[from].ledger.records.size
+      and every record in @nodes[from].ledger.records.keys()[..delivered.records] {
         @nodes[to].ledger.records.has(record)
       }
   }
   claim every (from, to), delivered in @delivered_counts {
     from < @nodes.size
       and to < @nodes.size
-      and delivered.payment_count <= @nodes[from].payment_log.numbers.size
-      and every number in @nodes[from].payment_log.numbers.keys()[..delivered.payment_count] {
+      and delivered.payments <= @nodes[from].payment_log.numbers.size
+      and every number in @nodes[from].payment_log.numbers.keys()[..delivered.payments] {
         @nodes[to].payment_log.numbers.has(number)
       }
   }

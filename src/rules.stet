@@ -76,13 +76,13 @@ spec fn follows_send(
   if was.nodes[sender].is_down { return answer == "down" and identical(now, was) }
 
   held = was.nodes[sender].ledger.records.keys()
-  known = was.nodes[sender].payment_log.numbers.keys()
+  numbers = was.nodes[sender].payment_log.numbers.keys()
   message = now.messages.get(name) else return false
-  is_count_answer(answer, "sent", held.size, known.size)
+  is_count_answer(answer, "sent", held.size, numbers.size)
     and message.from == sender
     and message.to == receiver
     and message.records == held
-    and message.payment_numbers == known
+    and message.payment_numbers == numbers
     and (every other, _ in now.messages { other == name or was.messages.has(other) })
     and identical(now, Network { ..was, messages: now.messages })
 }

@@ -6,20 +6,15 @@ type Link = (NodeIndex, NodeIndex)
 
 fn link_between(one: NodeIndex, other: NodeIndex) -> Link { (min(one, other), max(one, other)) }
 
-// Stands for the sender's first `count` records and first `payment_count` payments. Both only grow
-// at their end, so those never change, and needn't be copied. `records` and `payment_numbers` are
-// the copies that R4 and R11 speak of, which only proofs keep.
+// `counts` stands for all that the sender had at `send`, so that needn't be copied. `records` and
+// `payment_numbers` are the copies that R4 and R11 speak of, which only proofs keep.
 type Message {
   from: NodeIndex,
   to: NodeIndex,
-  count: Size,
-  payment_count: Size,
+  counts: Counts,
   records: ProofOnly<List<Record>>,
   payment_numbers: ProofOnly<List<Int>>,
 }
-
-// How many of a sender's first records and payments a receiver is known to have.
-type Delivered { count: Size = 0, payment_count: Size = 0 }
 
 fn Network.send(edit self, name: Str, from: NodeIndex, to: NodeIndex) -> Text {
   require from < @nodes.size, to < @nodes.size
@@ -27,22 +22,24 @@ fn Network.send(edit self, name: Str, from: NodeIndex, to: NodeIndex) -> Text {
   if @messages.has(name) { fail Failure.duplicate }
   if @nodes[from].is_down { return "down" }
 
-  held = @nodes[from].ledger.records
-  known = @nodes[from].payment_log.numbers
+  sender = @nodes[from]
+  counts = sender.counts()
   @messages[name] = Message {
     from,
     to,
-    count: held.size,
-    payment_count: known.size,
-    records: proof_only(held.keys()),
-    payment_numbers: proof_only(known.keys()),
+    counts,
+    records: proof_only(sender.ledger.records.keys()),
+    payment_numbers: proof_only(sender.payment_log.numbers.keys()),
   }
 
-  "sent {held.size}{payments_suffix(known.size)}"
+  counts_answer("sent", counts)
 }
 
-fn payments_suffix(count: Int) -> Text {
-  if count == 0 { "" } else { " payments {count}" }
+fn counts_answer(word: Str, counts: Counts) -> Text {
+  var answer = "{word} {counts.records}"
+  if counts.payments > 0 { answer += " payments {counts.payments}" }
+
+  answer
 }
 
 fn Network.deliver(edit self, name: Str) -> Text {
@@ -52,30 +49,22 @@ fn Network.deliver(edit self, name: Str) -> Text {
   if @nodes[message.to].is_down { return "down" }
   if @cut_links.has(link_between(message.from, message.to)) { return "blocked" }
 
-  edit delivered = @delivered_counts.get_or_insert((message.from, message.to), Delivered {})
-  start = min(delivered.count, message.count)
-  incoming = @nodes[message.from].ledger.records_between(start, message.count)
-  payment_start = min(delivered.payment_count, message.payment_count)
-  incoming_payments =
-    @nodes[message.from].payment_log.numbers_between(payment_start, message.payment_count)
+  edit delivered = @delivered_counts.get_or_insert((message.from, message.to), Counts {})
+  incoming = @nodes[message.from].batch_between(delivered.min(message.counts), message.counts)
 
-  // The slice has all that the receiver lacks of the message, and nothing else.
+  // The batch has all that the receiver lacks of the message.
   prove every record in message.records {
-    @nodes[message.to].ledger.records.has(record) or incoming.has(record)
+    @nodes[message.to].ledger.records.has(record) or incoming.records.has(record)
   }
 
   // The receiver already holds any of its own records that come back to it.
-  prove every record in incoming {
+  prove every record in incoming.records {
     record.node != @nodes[message.to].name or @nodes[message.to].ledger.records.has(record)
   }
 
-  delivered.count = max(delivered.count, message.count)
-  delivered.payment_count = max(delivered.payment_count, message.payment_count)
-
-  edit receiver = @nodes[message.to]
-  added = receiver.ledger.merge(incoming)
-  learned = receiver.payment_log.merge(incoming_payments)
-  "merged {added}{payments_suffix(learned)}"
+  delivered = delivered.max(message.counts)
+  added = @nodes[message.to].merge(incoming)
+  counts_answer("merged", added)
 }
 
 fn Network.split(edit self, one: NodeIndex, other: NodeIndex) -> Text {
