@@ -1,6 +1,6 @@
-const issued: Issued = Map.of_pairs([("v", 500), ("w", 200)])
+import ./records { record }
 
-fn record(voucher: Str, node: Str, stamp: Int) -> Record { Record { voucher, node, stamp } }
+const issued: Issued = Map.of_pairs([("v", 500), ("w", 200)])
 
 test "stamps count up from 1" {
   var ledger = Ledger()

@@ -2,7 +2,7 @@
 import random
 import server/scenarios { CommandResult, becomes_true, run_command, start_command }
 import ./model { Model }
-import ./random_input { damaged, node_names, padded, random_lines }
+import ./random_input { damaged, lines_per_day, node_names, padded, random_lines }
 
 fn with_tool(scene: fn()) { scenarios.run(main, autostart: false, scene) }
 
@@ -930,7 +930,7 @@ test "an event is answered before the input ends" with scenarios {
 // ends a run, so the failing lines are left out up to a random point, which may be past the end.
 fn random_run(edit rng: random.Rng) -> (Text, CommandResult) {
   var model = Model(node_names), lines = List<Text>(), stdout = "", stderr = ""
-  may_fail_from = rng.below(340)
+  may_fail_from = rng.below(lines_per_day)
   for at, whole in random_lines(edit rng) {
     line = match rng.below(8) {
       0 => ""

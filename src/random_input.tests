@@ -4,6 +4,8 @@ import random
 // The order of these by bytes isn't their order here, nor their order as numbers.
 pub const node_names: List<Text> = ["n9", "n10", "n", "-"]
 
+pub const lines_per_day = 340
+
 // Enough for stamps to reach two digits, and few enough to be spent twice.
 const voucher_count = 16
 
@@ -18,7 +20,7 @@ pub fn random_lines(edit rng: random.Rng) -> List<Text> {
 
   // On some days, the job never passes on.
   has_handovers = rng.below(4) > 0
-  for _ in 0..340 {
+  for _ in 0..lines_per_day {
     node = any_node(edit rng)
     other = any_node(edit rng)
     voucher = "v{rng.below(voucher_count)}"

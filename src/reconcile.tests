@@ -1,8 +1,7 @@
 import ./payments { Payments }
+import ./records { record }
 
 const issued: Issued = Map.of_pairs([("w", 200), ("v", 500), ("unused", 1)])
-
-fn record(voucher: Str, node: Str, stamp: Int) -> Record { Record { voucher, node, stamp } }
 
 fn reconcile_without_payments(records: [Record]) -> List<Settlement> {
   payments = Payments()

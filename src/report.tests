@@ -1,6 +1,4 @@
-import ./records { Record }
-
-fn record(voucher: Str, node: Str, stamp: Int) -> Record { Record { voucher, node, stamp } }
+import ./records { Record, record }
 
 test "an empty report has only a total" { expect report_text([]) == "total 0" }
 
