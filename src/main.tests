@@ -1,4 +1,5 @@
-// These tests run the real main on a simulated machine.
+// These tests run the real main on a simulated machine. Each rule's examples are in behavior/, and
+// use the two `pub` helpers here.
 import random
 import server/scenarios { CommandResult, becomes_true, run_command, start_command }
 import ./model { Model }
@@ -7,7 +8,7 @@ import ./random_input { damaged, lines_per_day, node_names, padded, random_lines
 fn with_tool(scene: fn()) { scenarios.run(main, autostart: false, scene) }
 
 // Each step is an event and its answer.
-fn expect_answers(nodes: Str, steps: [(Str, Str)]) {
+pub fn expect_answers(nodes: Str, steps: [(Str, Str)]) {
   input = steps.map(((event, _)) => "{event}\n").join("")
   stdout = steps.map(((_, answer)) => "{answer}\n").join("")
   with_tool(() => {
@@ -15,172 +16,9 @@ fn expect_answers(nodes: Str, steps: [(Str, Str)]) {
   })
 }
 
-fn expect_failure(nodes: Str, input: [u8], stdout: Str, message: Str) {
+pub fn expect_failure(nodes: Str, input: [u8], stdout: Str, message: Str) {
   expected = CommandResult { exit_code: 2, stdout, stderr: "{message}\n" }
   with_tool(() => { expect run_command(nodes, input: input) == expected })
-}
-
-test "each node decides and reports from its own records" with scenarios {
-  expect_answers("a --help", [
-    ("issue v 500", "ok"),
-    ("accept a z", "refused unissued"),
-    ("accept a v", "accepted a:1"),
-    ("accept a v", "refused spent a:1"),
-    ("report a", "v 500 credit a:1\nowed a 500\ntotal 500"),
-    ("report --help", "total 0"),
-    ("accept --help v", "accepted --help:1"),
-  ])
-}
-
-test "given example: an upload that arrives twice counts once" with scenarios {
-  expect_answers("a office", [
-    ("issue v 500", "ok"),
-    ("accept a v", "accepted a:1"),
-    ("send m a office", "sent 1"),
-    ("deliver m", "merged 1"),
-    ("deliver m", "merged 0"),
-    ("report office", "v 500 credit a:1\nowed a 500\ntotal 500"),
-  ])
-}
-
-test "given example: a tie goes to the least name, in either upload order" with scenarios {
-  expect_answers("a b x y", [
-    ("issue v 500", "ok"),
-    ("accept b v", "accepted b:1"),
-    ("accept a v", "accepted a:1"),
-    ("send m1 a x", "sent 1"),
-    ("send m2 b x", "sent 1"),
-    ("send m3 a y", "sent 1"),
-    ("send m4 b y", "sent 1"),
-    ("deliver m1", "merged 1"),
-    ("deliver m2", "merged 1"),
-    ("deliver m4", "merged 1"),
-    ("deliver m3", "merged 1"),
-    ("report x", "v 500 credit a:1 flagged b:1\nowed a 500\ntotal 500"),
-    ("report y", "v 500 credit a:1 flagged b:1\nowed a 500\ntotal 500"),
-  ])
-}
-
-test "given example: records are passed on through other nodes" with scenarios {
-  expect_answers("a b c", [
-    ("issue v 500", "ok"),
-    ("issue w 200", "ok"),
-    ("accept a w", "accepted a:1"),
-    ("accept a v", "accepted a:2"),
-    ("accept b v", "accepted b:1"),
-    ("accept c v", "accepted c:1"),
-    ("send m c b", "sent 1"),
-    ("deliver m", "merged 1"),
-    ("send n b a", "sent 2"),
-    ("deliver n", "merged 2"),
-    ("accept a v", "refused spent b:1"),
-    (
-      "report a",
-      "v 500 credit b:1 flagged c:1,a:2\nw 200 credit a:1\nowed a 200\nowed b 500\ntotal 700",
-    ),
-  ])
-}
-
-test "given example: a message holds only what its sender had then" with scenarios {
-  expect_answers("a b", [
-    ("issue v 1", "ok"),
-    ("issue w 1000000", "ok"),
-    ("accept a z", "refused unissued"),
-    ("send early a b", "sent 0"),
-    ("accept a v", "accepted a:1"),
-    ("deliver early", "merged 0"),
-    ("report b", "total 0"),
-    ("send m a b", "sent 1"),
-    ("deliver m", "merged 1"),
-    ("accept b v", "refused spent a:1"),
-    ("accept b w", "accepted b:2"),
-    ("report b", "v 1 credit a:1\nw 1000000 credit b:2\nowed a 1\nowed b 1000000\ntotal 1000001"),
-  ])
-}
-
-test "given example: splits and crashes hold up a delivery" with scenarios {
-  expect_answers("a o", [
-    ("issue v 300", "ok"),
-    ("accept a v", "accepted a:1"),
-    ("split o a", "ok"),
-    ("send m a o", "sent 1"),
-    ("deliver m", "blocked"),
-    ("crash o", "ok"),
-    ("deliver m", "down"),
-    ("report o", "down"),
-    ("restart o", "ok"),
-    ("heal a o", "ok"),
-    ("crash a", "ok"),
-    ("deliver m", "merged 1"),
-    ("restart a", "ok"),
-    ("accept a v", "refused spent a:1"),
-  ])
-}
-
-test "given example: a node that is down creates no message" with scenarios {
-  expect_failure("a b", "crash a\nsend m a b\ndeliver m\n", "ok\ndown\n", "line 3: unknown")
-}
-
-test "a node that is down does nothing, but learns of new vouchers" with scenarios {
-  expect_answers("a b", [
-    ("crash a", "ok"),
-    ("crash a", "ok"),
-    ("accept a v", "down"),
-    ("issue v 5", "ok"),
-    ("accept a v", "down"),
-    ("send m a b", "down"),
-    ("send m b a", "sent 0"),
-    ("restart a", "ok"),
-    ("accept a v", "accepted a:1"),
-  ])
-}
-
-test "a split cuts only the link between two different nodes" with scenarios {
-  expect_answers("a b c", [
-    ("split a a", "ok"),
-    ("split a b", "ok"),
-    ("split b a", "ok"),
-    ("send to-self a a", "sent 0"),
-    ("send to-b a b", "sent 0"),
-    ("send to-c a c", "sent 0"),
-    ("deliver to-self", "merged 0"),
-    ("deliver to-b", "blocked"),
-    ("deliver to-c", "merged 0"),
-    ("heal b a", "ok"),
-    ("deliver to-b", "merged 0"),
-    ("heal b a", "ok"),
-  ])
-}
-
-test "a late record moves a credit, and an older message adds nothing" with scenarios {
-  expect_answers("a b o", [
-    ("issue v 500", "ok"),
-    ("issue w 200", "ok"),
-    ("accept b v", "accepted b:1"),
-    ("send older b o", "sent 1"),
-    ("accept b w", "accepted b:2"),
-    ("send newer b o", "sent 2"),
-    ("deliver newer", "merged 2"),
-    ("deliver older", "merged 0"),
-    ("report o", "v 500 credit b:1\nw 200 credit b:2\nowed b 700\ntotal 700"),
-    ("accept a v", "accepted a:1"),
-    ("send late a o", "sent 1"),
-    ("deliver late", "merged 1"),
-    (
-      "report o",
-      "v 500 credit a:1 flagged b:1\nw 200 credit b:2\nowed a 500\nowed b 200\ntotal 700",
-    ),
-  ])
-}
-
-test "a node, a voucher and a message may share a name, and a node may send to itself"
-    with scenarios {
-  expect_answers("a", [
-    ("issue a 1", "ok"),
-    ("accept a a", "accepted a:1"),
-    ("send a a a", "sent 1"),
-    ("deliver a", "merged 0"),
-  ])
 }
 
 test "one treasurer is named, even if it's down, and never a second" with scenarios {
@@ -216,28 +54,6 @@ test "a payment covers what's owed so far, and a late record doesn't get it paid
       "v10 200 credit b:2 paid 1\nv9 500 credit b:1 paid 1 flagged a:1\npaid b 700\ntotal 700",
     ),
     ("accept b v9", "refused spent a:1"),
-  ])
-}
-
-test "a message carries the payments known at send, even if it brings no new record"
-    with scenarios {
-  expect_answers("a o", [
-    ("treasurer o", "ok"),
-    ("issue v 500", "ok"),
-    ("issue w 200", "ok"),
-    ("accept o v", "accepted o:1"),
-    ("pay o o", "payment 1 500 v"),
-    ("accept o w", "accepted o:2"),
-    ("send older o a", "sent 2 payments 1"),
-    ("pay o o", "payment 2 200 w"),
-    ("send newer o a", "sent 2 payments 2"),
-    ("deliver older", "merged 2 payments 1"),
-    ("report a", "v 500 credit o:1 paid 1\nw 200 credit o:2\nowed o 200\npaid o 500\ntotal 700"),
-    ("deliver newer", "merged 0 payments 1"),
-    ("deliver older", "merged 0"),
-    ("crash a", "ok"),
-    ("restart a", "ok"),
-    ("report a", "v 500 credit o:1 paid 1\nw 200 credit o:2 paid 2\npaid o 700\ntotal 700"),
   ])
 }
 
@@ -404,35 +220,6 @@ test "ticket example: a late record can't move a paid credit" with scenarios {
     ("send m4 office a", "sent 3 payments 1"),
     ("deliver m4", "merged 2 payments 1"),
     ("statement a a", "a:1 v 500 flagged for b:1\nbalance 0"),
-  ])
-}
-
-test "ticket example: payments spread only by messages" with scenarios {
-  expect_answers("a b o", [
-    ("treasurer o", "ok"),
-    ("issue v 500", "ok"),
-    ("issue w 200", "ok"),
-    ("accept a v", "accepted a:1"),
-    ("send up a o", "sent 1"),
-    ("deliver up", "merged 1"),
-    ("send early o a", "sent 1"),
-    ("pay o a", "payment 1 500 v"),
-    ("send late o a", "sent 1 payments 1"),
-    ("deliver early", "merged 0"),
-    ("report a", "v 500 credit a:1\nowed a 500\ntotal 500"),
-    ("split a o", "ok"),
-    ("deliver late", "blocked"),
-    ("statement a a", "a:1 v 500 owed\nbalance 500"),
-    ("heal a o", "ok"),
-    ("deliver late", "merged 0 payments 1"),
-    ("deliver late", "merged 0"),
-    ("deliver early", "merged 0"),
-    ("send relay a b", "sent 1 payments 1"),
-    ("deliver relay", "merged 1 payments 1"),
-    ("report b", "v 500 credit a:1 paid 1\npaid a 500\ntotal 500"),
-    ("accept b w", "accepted b:2"),
-    ("send back b o", "sent 2 payments 1"),
-    ("deliver back", "merged 1"),
   ])
 }
 
