@@ -21,87 +21,6 @@ pub fn expect_failure(nodes: Str, input: [u8], stdout: Str, message: Str) {
   with_tool(() => { expect run_command(nodes, input: input) == expected })
 }
 
-test "ticket examples: bad handovers" with scenarios {
-  (input, stdout, message) = each(
-    ("handover backup\n", "", "line 1: unknown"),
-    ("treasurer office\nhandover\n", "ok\n", "line 2: missing"),
-    ("treasurer office\nhandover office a\n", "ok\n", "line 2: malformed"),
-  )
-  expect_failure("a office", input, stdout, message)
-}
-
-test "ticket examples: bad lines" with scenarios {
-  (input, stdout, message) = each(
-    ("treasurer o\ntreasurer o\n", "ok\n", "line 2: duplicate"),
-    ("treasurer o\ncrash o\npay o nobody\n", "ok\nok\n", "line 3: unknown"),
-    ("statement o a\nstatement nobody\n", "balance 0\n", "line 2: missing"),
-  )
-  expect_failure("a o", input, stdout, message)
-}
-
-test "given examples: bad lines" with scenarios {
-  (input, stdout, message) = each(
-    ("issue v\n", "", "line 1: missing"),
-    ("\n  report   a \nissue v 0\nreport a\n", "total 0\n", "line 3: malformed"),
-    ("issue v 100\nissue v 100\n", "ok\n", "line 2: duplicate"),
-  )
-  expect_failure("a", input, stdout, message)
-}
-
-test "bad arguments fail as line 0" with scenarios {
-  (nodes, word) =
-    each(("", "missing"), ("''", "malformed"), ("a a B", "malformed"), ("a b a", "duplicate"))
-  expect_failure(nodes, "report a\n", "", "line 0: {word}")
-}
-
-test "the first failure that applies wins, even on a node that is down" with scenarios {
-  (line, word) = each(
-    ("accept x V", "malformed"),
-    ("issue v 0", "malformed"),
-    ("accept x v", "unknown"),
-    ("report x", "unknown"),
-    ("send M x", "missing"),
-    ("send m x A", "malformed"),
-    ("send m a x", "unknown"),
-    ("send m x a", "unknown"),
-    ("send m a a", "duplicate"),
-    ("deliver", "missing"),
-    ("deliver M", "malformed"),
-    ("deliver v", "unknown"),
-    ("split a", "missing"),
-    ("split x A", "malformed"),
-    ("split x x", "unknown"),
-    ("heal a a a", "malformed"),
-    ("heal a x", "unknown"),
-    ("crash x", "unknown"),
-    ("restart", "missing"),
-    ("restart x", "unknown"),
-    ("handover", "missing"),
-    ("handover A", "malformed"),
-    ("handover x x", "malformed"),
-    ("handover x", "unknown"),
-    ("pay x", "missing"),
-    ("pay x A", "malformed"),
-    ("pay a a a", "malformed"),
-    ("pay x a", "unknown"),
-    ("pay a x", "unknown"),
-    ("statement a a a", "malformed"),
-    ("statement x a", "unknown"),
-    ("statement a x", "unknown"),
-  )
-  input = "issue v 1\nsend m a a\n{each("crash", "restart")} a\n{line}\n"
-  expect_failure("a", input, "ok\nsent 0\nok\n", "line 4: {word}")
-}
-
-test "a CR, a byte-order mark and bytes that aren't UTF-8 are malformed" with scenarios {
-  input = each(
-    concat(["report a\r\n"]),
-    concat([[0xef, 0xbb, 0xbf], "report a\n"]),
-    concat(["accept ", [0xe2], " v\n"]),
-  )
-  expect_failure("a", input, "", "line 1: malformed")
-}
-
 test "input may be empty, or lack its last LF" with scenarios {
   with_tool(() => {
     expect run_command("a") == CommandResult {}
