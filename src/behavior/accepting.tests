@@ -52,3 +52,53 @@ test "a late record moves a credit, and an older message adds nothing" with scen
     ),
   ])
 }
+
+test "stamps rank as numbers, and names sort by bytes" with scenarios {
+  expect_answers("s9 s10", [
+    ("issue u1 1", "ok"),
+    ("accept s9 u1", "accepted s9:1"),
+    ("issue u2 1", "ok"),
+    ("accept s9 u2", "accepted s9:2"),
+    ("issue u3 1", "ok"),
+    ("accept s9 u3", "accepted s9:3"),
+    ("issue u4 1", "ok"),
+    ("accept s9 u4", "accepted s9:4"),
+    ("issue u5 1", "ok"),
+    ("accept s9 u5", "accepted s9:5"),
+    ("issue u6 1", "ok"),
+    ("accept s9 u6", "accepted s9:6"),
+    ("issue u7 1", "ok"),
+    ("accept s9 u7", "accepted s9:7"),
+    ("issue u8 1", "ok"),
+    ("accept s9 u8", "accepted s9:8"),
+    ("issue v 500", "ok"),
+    ("issue w 200", "ok"),
+    ("send m1 s9 s10", "sent 8"),
+    ("deliver m1", "merged 8"),
+    ("accept s10 w", "accepted s10:9"),
+    ("accept s10 v", "accepted s10:10"),
+    ("accept s9 v", "accepted s9:9"),
+    ("send m2 s9 s10", "sent 9"),
+    ("deliver m2", "merged 1"),
+    ("accept s10 v", "refused spent s9:9"),
+    ("statement s10 s10", "s10:9 w 200 owed\ns10:10 v 500 flagged for s9:9\nbalance 200"),
+    (
+      "report s10",
+      """
+        u1 1 credit s9:1
+        u2 1 credit s9:2
+        u3 1 credit s9:3
+        u4 1 credit s9:4
+        u5 1 credit s9:5
+        u6 1 credit s9:6
+        u7 1 credit s9:7
+        u8 1 credit s9:8
+        v 500 credit s9:9 flagged s10:10
+        w 200 credit s10:9
+        owed s10 200
+        owed s9 508
+        total 708
+        """,
+    ),
+  ])
+}

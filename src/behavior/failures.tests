@@ -14,6 +14,7 @@ test "a bad line fails with its number, and the earlier answers stand" with scen
     ("statement o a\nstatement nobody\n", "balance 0\n", "line 2: missing"),
     ("treasurer o\nhandover\n", "ok\n", "line 2: missing"),
     ("\n  report   a \nissue v 0\nreport a\n", "total 0\n", "line 3: malformed"),
+    ("report a\nreport a\r\nreport a\n", "total 0\n", "line 2: malformed"),
     ("treasurer o\nhandover o a\n", "ok\n", "line 2: malformed"),
     ("handover backup\n", "", "line 1: unknown"),
     ("treasurer o\ncrash o\npay o nobody\n", "ok\nok\n", "line 3: unknown"),
@@ -69,4 +70,10 @@ test "a CR, a byte-order mark and bytes that aren't UTF-8 are malformed" with sc
     concat(["accept ", [0xe2], " v\n"]),
   )
   expect_failure("a", input, "", "line 1: malformed")
+}
+
+test "a name may look like an option, but may not pass 32 characters" with scenarios {
+  longest = "x".repeat(32)
+  input = "issue {longest} 1000000\naccept --help {longest}\nreport --\naccept -- {longest}x\n"
+  expect_failure("--help --", input, "ok\naccepted --help:1\ntotal 0\n", "line 4: malformed")
 }
