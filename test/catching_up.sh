@@ -1,6 +1,8 @@
 #!/bin/sh
 # Has a new treasurer pay a stall again and again while it catches up, in every mix of the ways
 # below. A run takes a fraction of a second, or about a minute if `pay` rereads the stall's records.
+# This looks for a mix that's slow. large.sh runs four such stories at full size, and also checks
+# what's paid in them.
 set -eu
 
 count=30000
