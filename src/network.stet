@@ -266,7 +266,9 @@ fn Network.accept(edit self, index: NodeIndex, voucher: Str) -> Text {
   edit node = @nodes[index]
   if node.is_down { return "down" }
 
-  match node.ledger.accept(node.name, @issued, voucher) {
+  acceptance = node.ledger.accept(node.name, @issued, voucher)
+  proof stays_outranked((old @nodes)[index].ledger, node.ledger)
+  match acceptance {
     :accepted(record) => "accepted {record.id()}"
     :unissued => "refused unissued"
     :spent(first) => "refused spent {first.id()}"

@@ -51,6 +51,12 @@ fn Network.pay(edit self, payer: NodeIndex, stall: NodeIndex) -> Text {
     if starts.owed < end { "refused stale" } else { "refused nothing" }
   } else {
     @store_payment(payer, credits)
+
+    // The payment leaves nothing payable, so the next search can start at the end.
+    prove every sale in @nodes[payer].ledger.records {
+      sale.node != @nodes[stall].name or is_never_payable(sale, @nodes[payer], @payments)
+    }
+
     "payment {@payments.count} {total_cents(credits, @issued)} {voucher_list(credits)}"
   }
 
@@ -136,14 +142,25 @@ fn Network.store_payment(edit self, payer: NodeIndex, credits: [Record]) {
   claim @nodes[payer].payment_log.numbers.keys()
     == (old @nodes)[payer].payment_log.numbers.keys() + [@payments.count]
 
+  // No message carries the new payment's number yet.
+  prove every _, message in @messages { not message.payment_numbers.has(@payments.count + 1) }
+
   @payments.add(credits)
   @nodes[payer].payment_log.add(@payments.count)
+
+  // A new payment makes nothing payable or owed again, at any node.
+  prove every (node, stall), starts in @search_starts {
+    skips_nothing_payable(starts.payable, @nodes[node], @nodes[stall].name, @payments)
+      and skips_nothing_owed(starts.owed, @nodes[node], @nodes[stall].name, @payments)
+  } by {
+    stays_skippable((old @nodes)[node], old @payments, @nodes[node], @payments)
+  }
 }
 
 fn voucher_list(credits: [Record]) -> Text { credits.map(credit => credit.voucher).join(",") }
 
-// The rest is for the claims on `search_starts`. Records and payments are never lost, so what may
-// be skipped once may always be skipped.
+// The rest is only for claims. Records and payments are never lost, so what a search may skip once
+// it may always skip.
 spec fn skips_nothing_payable(
   start: Size,
   payer: Node,
@@ -174,5 +191,26 @@ spec fn is_never_owed(record: Record, payer: Node, all_payments: Payments) -> Bo
 }
 
 spec fn is_outranked(record: Record, ledger: Ledger) -> Bool {
+  opaque
   any other in ledger.records { other.voucher == record.voucher and outranks(other, record) }
+}
+
+proof fn stays_outranked(was: Ledger, now: Ledger) {
+  require every record in was.records { now.records.has(record) }
+  claim every record: Record {
+    if is_outranked(record, was) { is_outranked(record, now) }
+  }
+}
+
+proof fn stays_skippable(was: Node, paid_then: Payments, now: Node, paid_now: Payments) {
+  require identical(now.ledger, was.ledger)
+  require every number in was.payment_log.numbers { now.payment_log.numbers.has(number) }
+  require every voucher, payout in paid_then.payouts { paid_now.payouts.get(voucher) == payout }
+  claim every record: Record {
+    if is_never_owed(record, was, paid_then) { is_never_owed(record, now, paid_now) }
+  }
+
+  claim every record: Record {
+    if is_never_payable(record, was, paid_then) { is_never_payable(record, now, paid_now) }
+  }
 }

@@ -64,6 +64,7 @@ fn Network.deliver(edit self, name: Str) -> Text {
 
   delivered = delivered.max(message.counts)
   added = @nodes[message.to].merge(incoming)
+  proof stays_outranked((old @nodes)[message.to].ledger, @nodes[message.to].ledger)
   counts_answer("merged", added)
 }
 
